@@ -1,0 +1,37 @@
+// Places on a maze's plan, and the four ways to go from one.
+
+// A place on the plan, counted from its top left corner. A room has two odd coordinates, a post
+// has two even ones, and a doorway, which lies between two rooms, has one of each.
+pub data Spot { x: Int, y: Int }
+
+// These are in clockwise order.
+pub table Heading | dx: Int | dy: Int {
+  north           | 0       | -1
+  east            | 1       | 0
+  south           | 0       | 1
+  west            | -1      | 0
+}
+
+// From a room or a post, this is the doorway on that side.
+pub fn Spot.beside(self, heading: Heading) -> Spot {
+  Spot { x: @x + heading.dx, y: @y + heading.dy }
+}
+
+// From a room, this is the next room.
+pub fn Spot.beyond(self, heading: Heading) -> Spot {
+  Spot { x: @x + 2 * heading.dx, y: @y + 2 * heading.dy }
+}
+
+// A negative number of quarter turns goes counterclockwise.
+pub fn Heading.turned(self, quarters: Int) -> Heading {
+  match (Int(self) + quarters.floor_mod(4)) % 4 {
+    0 => :north
+    1 => :east
+    2 => :south
+    else => :west
+  }
+}
+
+expect Heading.west.turned(1) == :north
+expect Heading.north.turned(-1) == :west
+expect Heading.east.turned(6) == :west

@@ -1,0 +1,64 @@
+// What a maze is made of. Nothing here changes during a walk.
+import ./grid { Heading, Spot }
+
+// No plan has more spots than this along a side. The proofs need some limit to rule out overflow.
+const widest_plan = 1000
+
+// Gates of one color are linked.
+pub type Color = gold | jade | azure | violet
+
+pub type Motion =
+  | swings_clockwise  // It turns a quarter at one bell, and comes back at the next.
+  | swings_counterclockwise
+  | wheels  // It turns a quarter clockwise at every bell.
+
+// A gate hangs on a post, and always shuts one of the four doorways around it.
+pub data Gate { post: Spot, color: Color, start: Heading, motion: Motion }
+  where 0 < post.x < widest_plan and 0 < post.y < widest_plan
+
+// How many quarter turns clockwise of its start the gate points, once it has moved `moves` times.
+pub fn Gate.quarters(self, moves: Int) -> Int {
+  match @motion {
+    :swings_clockwise => moves % 2
+    :swings_counterclockwise => -(moves % 2)
+    :wheels => moves
+  }
+}
+
+// The doorway that the gate shuts, once it has moved `moves` times.
+pub fn Gate.doorway(self, moves: Int) -> Spot { @post.beside(@start.turned(@quarters(moves))) }
+
+pub type Positive = Int where it >= 1
+
+pub data Maze {
+  // The number of rooms along each side.
+  size: Positive,
+  entrance: Spot,
+  // Every doorway that isn't here is walled up.
+  doorways: Set<Spot>,
+  gates: List<Gate>,
+  steps_per_bell: Positive,
+  cord_length: Size,
+}
+
+pub fn Maze.center(self) -> Spot { Spot { x: @size, y: @size } }
+
+pub fn Maze.rings_at(self, step: Int) -> Bool { step > 0 and step % @steps_per_bell == 0 }
+
+// The colors that have a gate in this maze.
+pub fn Maze.colors(self) -> List<Color> {
+  Color.all.filter(color => @gates.any(gate => gate.color == color))
+}
+
+test "a swinging gate comes back, and a wheel goes on round" {
+  gate = Gate { post: Spot { x: 4, y: 2 }, color: :gold, start: :north, motion: :wheels }
+  (north, east) = (Spot { x: 4, y: 1 }, Spot { x: 5, y: 2 })
+  (south, west) = (Spot { x: 4, y: 3 }, Spot { x: 3, y: 2 })
+  expect List.filled_by(5, n => gate.doorway(n)) == [north, east, south, west, north]
+
+  clockwise = Gate { ..gate, motion: :swings_clockwise }
+  expect List.filled_by(4, n => clockwise.doorway(n)) == [north, east, north, east]
+
+  counterclockwise = Gate { ..gate, motion: :swings_counterclockwise }
+  expect List.filled_by(4, n => counterclockwise.doorway(n)) == [north, west, north, west]
+}
