@@ -1,0 +1,173 @@
+// The rules of a walk: where the cord may go, and when the bell rings.
+import ./bell { Moves, would_close_on }
+import ./grid { Heading, Spot }
+import ./maze { Color, Gate, Maze }
+
+// One step, and how things stand after it and after any bell that it rang.
+pub type Step { pub readonly heading: Heading, pub readonly room: Spot, moves: Moves }
+
+pub type Obstacle = arrived | wall | gate(Color) | own_cord | out_of_cord
+
+// A walk from the entrance. "At step 0" means before the first step.
+pub type Walk {
+  pub readonly maze: Maze,
+  pub readonly steps: List<Step>,
+  // The doorway that each step went through.
+  pub readonly cord: List<Spot>,
+}
+  claim @cord.size == @steps.size and @cord.size <= @maze.cord_length
+  // Each step goes through a doorway into the next room, and none goes on from the center.
+  claim every i, step in @steps {
+    from = @room_at(i)
+    @cord[i] == from.beside(step.heading)
+      and step.room == from.beyond(step.heading)
+      and @maze.doorways.has(@cord[i])
+      and from != @maze.center()
+  }
+  // The cord never comes back to a room.
+  claim every i, step in @steps {
+    every earlier in 0..=i { @room_at(earlier) != step.room }
+  }
+  // No step goes through a shut gate.
+  claim every i, doorway in @cord {
+    every gate in @maze.gates { gate.doorway(@moves_at(i, gate.color)) != doorway }
+  }
+  // Gates move only at a bell. There a color moves on once, unless one of its gates would close
+  // on the cord that has been laid by then.
+  claim every i, step in @steps {
+    every color: Color {
+      before = @moves_at(i, color)
+      is_bell = (i + 1) % @maze.steps_per_bell == 0
+      is_stuck = would_close_on(@cord[..i + 1], @maze.gates, color, before)
+      step.moves.of(color) == if is_bell and not is_stuck { before + 1 } else { before }
+    }
+  }
+  // Whatever the rule above says, no gate ever stands on the cord.
+  claim every i, step in @steps {
+    every gate in @maze.gates { not @cord[..i + 1].has(gate.doorway(step.moves.of(gate.color))) }
+  }
+
+pub fn Walk.new(maze: Maze) -> Walk {
+  claim identical(result.maze, maze) and result.steps.is_empty()
+
+  Walk { maze, steps: [], cord: [] }
+}
+
+pub fn Walk.length(self) -> Size { @steps.size }
+
+pub fn Walk.cord_left(self) -> Int { @maze.cord_length - @steps.size }
+
+pub fn Walk.room_at(self, step: Int) -> Spot {
+  if step == 0 { @maze.entrance } else { @steps[step - 1].room }
+}
+
+// The room at the end of the cord.
+pub fn Walk.room(self) -> Spot { @room_at(@steps.size) }
+
+pub fn Walk.has_arrived(self) -> Bool { @room() == @maze.center() }
+
+pub fn Walk.route(self) -> List<Heading> { @steps.map(step => step.heading) }
+
+pub fn Walk.moves_at(self, step: Int, color: Color) -> Size { @all_moves_at(step).of(color) }
+
+fn Walk.all_moves_at(self, step: Int) -> Moves {
+  if step == 0 { Moves {} } else { @steps[step - 1].moves }
+}
+
+pub fn Walk.moves(self, color: Color) -> Size { @moves_at(@steps.size, color) }
+
+// Whether the cord lies in the doorway that this gate would shut next.
+pub fn Walk.is_wedged(self, gate: Gate) -> Bool { @cord.has(gate.doorway(@moves(gate.color) + 1)) }
+
+// Whether the gates of this color would stay still if the bell rang now.
+pub fn Walk.is_jammed(self, color: Color) -> Bool {
+  bell.is_jammed(@cord, @maze.gates, color, @moves(color))
+}
+
+// The rules allow the next step to go this way.
+pub spec fn Walk.may_go(self, heading: Heading) -> Bool {
+  doorway = @room().beside(heading)
+  @room() != @maze.center()
+    and @steps.size < @maze.cord_length
+    and @maze.doorways.has(doorway)
+    and (every gate in @maze.gates { gate.doorway(@moves(gate.color)) != doorway })
+    and (every step in 0..=@steps.size { @room_at(step) != @room().beyond(heading) })
+}
+
+// What stops the next step from going this way, if anything does.
+pub fn Walk.obstacle(self, heading: Heading) -> Obstacle? {
+  claim (result is none) == @may_go(heading)
+
+  if @has_arrived() { return :arrived }
+
+  (doorway, room) = (@room().beside(heading), @room().beyond(heading))
+  if not @maze.doorways.has(doorway) { return :wall }
+  for gate in @maze.gates {
+    if gate.doorway(@moves(gate.color)) == doorway { return :gate(gate.color) }
+  }
+
+  if room == @maze.entrance or @steps.any(step => step.room == room) { return :own_cord }
+  if @cord_left() == 0 { return :out_of_cord }
+  none
+}
+
+// Takes one step and rings the bell if it's due, or else returns false.
+pub fn Walk.go(edit self, heading: Heading) -> Bool {
+  spec length = old @steps.size
+  claim result == (old self).may_go(heading)
+  claim if not result { identical(self, old self) }
+  claim if result { @steps.size == length + 1 and @steps[..length] == old @steps }
+  claim if result { @steps[length].heading == heading }
+  claim identical(@maze, old @maze)
+
+  if @obstacle(heading) is not none { return false }
+
+  from = @room()
+  var moves = @all_moves_at(@steps.size)
+
+  // The step that rings a bell is laid before the gates swing, so it can jam them too.
+  @cord.push(from.beside(heading))
+  prove every gate in @maze.gates { not @cord.has(gate.doorway(moves.of(gate.color))) }
+  if @maze.rings_at(@cord.size) { moves = bell.ring(@cord, @maze.gates, moves) }
+  @steps.push(Step { heading, room: from.beyond(heading), moves })
+  true
+}
+
+// Reels the cord in until it's at most `length` steps long.
+pub fn Walk.shorten(edit self, length: Size) {
+  claim @steps == (old @steps)[..min(length, old @steps.size)]
+  claim identical(@maze, old @maze)
+
+  @steps.truncate(length)
+  @cord.truncate(length)
+}
+
+// The walk as it was at this step.
+pub fn Walk.up_to(self, step: Size) -> Walk {
+  claim result.steps == @steps[..min(step, @steps.size)] and identical(result.maze, @maze)
+
+  var earlier = copy self
+  earlier.shorten(step)
+  earlier
+}
+
+// Follows a route for as long as the rules allow.
+pub fn Walk.along(maze: Maze, route: [Heading]) -> Walk {
+  var walk = Walk(maze)
+  for heading in route {
+    if not walk.go(heading) { break }
+  }
+
+  walk
+}
+
+// The maze at a step depends only on the way that was taken to it. So shortening the cord brings
+// back the maze exactly as it was, whatever has been drawn and reeled in since.
+pub proof fn same_way_same_maze(a: Walk, b: Walk, step: Size) {
+  require identical(a.maze, b.maze) and step <= a.steps.size and step <= b.steps.size
+  require every i in 0..step { a.steps[i].heading == b.steps[i].heading }
+  claim a.cord[..step] == b.cord[..step] and a.room_at(step) == b.room_at(step)
+  claim every color: Color { a.moves_at(step, color) == b.moves_at(step, color) }
+
+  if step > 0 { same_way_same_maze(a, b, step - 1) }
+}
