@@ -22,6 +22,11 @@ pub fn Spot.beyond(self, heading: Heading) -> Spot {
   Spot { x: @x + 2 * heading.dx, y: @y + 2 * heading.dy }
 }
 
+// How far the target lies in this heading. It's negative if the target is behind.
+pub fn Spot.offset_to(self, target: Spot, heading: Heading) -> Int {
+  (target.x - @x) * heading.dx + (target.y - @y) * heading.dy
+}
+
 // A negative number of quarter turns goes counterclockwise.
 pub fn Heading.turned(self, quarters: Int) -> Heading {
   match (Int(self) + quarters.floor_mod(4)) % 4 {

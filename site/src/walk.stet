@@ -44,7 +44,9 @@ pub type Walk {
   }
   // Whatever the rule above says, no gate ever stands on the cord.
   claim every i, step in @steps {
-    every gate in @maze.gates { not @cord[..i + 1].has(gate.doorway(step.moves.of(gate.color))) }
+    every gate in @maze.gates {
+      not @cord[..i + 1].has(gate.doorway(step.moves.of(gate.color)))
+    }
   }
 
 pub fn Walk.new(maze: Maze) -> Walk {
