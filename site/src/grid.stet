@@ -27,6 +27,9 @@ pub fn Spot.offset_to(self, target: Spot, heading: Heading) -> Int {
   (target.x - @x) * heading.dx + (target.y - @y) * heading.dy
 }
 
+// The distance along the plan's rows and columns, on which neighboring rooms are 2 apart.
+pub fn Spot.distance(self, other: Spot) -> Int { (other.x - @x).abs() + (other.y - @y).abs() }
+
 // A negative number of quarter turns goes counterclockwise.
 pub fn Heading.turned(self, quarters: Int) -> Heading {
   match (Int(self) + quarters.floor_mod(4)) % 4 {

@@ -28,6 +28,11 @@ pub fn Gate.quarters(self, moves: Int) -> Int {
 // The doorway that the gate shuts, once it has moved `moves` times.
 pub fn Gate.doorway(self, moves: Int) -> Spot { @post.beside(@start.turned(@quarters(moves))) }
 
+// Every doorway that the gate ever shuts.
+pub fn Gate.doorways(self) -> List<Spot> {
+  List.filled_by(if @motion == :wheels { 4 } else { 2 }, moves => @doorway(moves))
+}
+
 pub type Positive = Int where it >= 1
 
 pub data Maze {
@@ -42,6 +47,8 @@ pub data Maze {
 }
 
 pub fn Maze.center(self) -> Spot { Spot { x: @size, y: @size } }
+
+pub fn Maze.contains(self, spot: Spot) -> Bool { 0 < spot.x < 2 * @size and 0 < spot.y < 2 * @size }
 
 pub fn Maze.rings_at(self, step: Int) -> Bool { step > 0 and step % @steps_per_bell == 0 }
 

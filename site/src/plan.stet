@@ -65,3 +65,33 @@ fn side_marked(rows: [Str], post: Spot, mark: u8) -> Heading {
   [side] = sides else fail BadPlan.unclear_gate(post)
   side
 }
+
+// Draws a maze in the form that `read` takes, so that one that was built can be kept.
+pub fn write(maze: Maze) -> Text {
+  width = 2 * maze.size + 1
+  var rows = List.filled_by(width, y => List.filled_by(width, x => bare_mark(maze, Spot { x, y })))
+  for gate in maze.gates {
+    (shut, next) = (gate.doorway(0), gate.doorway(1))
+    letter = gate.color.name[0]
+    rows[shut.y][shut.x] = '#'
+    if gate.motion == :wheels {
+      rows[gate.post.y][gate.post.x] = letter - 'a' + 'A'
+    } else {
+      rows[gate.post.y][gate.post.x] = letter
+      rows[next.y][next.x] = '.'
+    }
+  }
+
+  rows.map(row => row.utf8_lossy()).join("\n")
+}
+
+fn bare_mark(maze: Maze, spot: Spot) -> u8 {
+  if spot == maze.entrance { return '@' }
+  if maze.doorways.has(spot) { return ' ' }
+  match (spot.x % 2, spot.y % 2) {
+    (0, 0) => '+'
+    (0, _) => '|'
+    (_, 0) => '-'
+    else => ' '
+  }
+}

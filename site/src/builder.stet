@@ -1,0 +1,139 @@
+// Makes new mazes. It starts from a random one, and keeps each small change that doesn't make it a
+// worse puzzle, until there's one way through and that way needs the cord to hold gates open.
+import random { Rng }
+import ./grid { Heading, Spot }
+import ./jams
+import ./maze { Color, Gate, Maze, Motion, Positive }
+import ./solver
+import ./walk { Walk }
+
+pub data Recipe {
+  size: Positive,
+  steps_per_bell: Positive,
+  // The color of each gate that swings, and of each that wheels.
+  swinging: List<Color>,
+  wheeling: List<Color> = [],
+  // The length of walk to aim for.
+  length: Size,
+  // How many gates the walk has to hold open from afar.
+  holds: Int,
+}
+
+const changes_per_draft = 400
+
+// The same recipe and seed always give the same maze. It's none if this seed leads nowhere.
+pub fn attempt(recipe: Recipe, seed: Int) -> Maze? {
+  var rng = random.new(seed)
+  var best = draft(recipe, edit rng)
+  var verdict = judge(best, recipe)
+  for _ in 0..changes_per_draft {
+    changed = change(best, edit rng)
+    next = judge(changed, recipe)
+    if next.faults > verdict.faults { continue }
+    best = changed
+    verdict = next
+    if verdict.faults == 0 { return Maze { ..best, cord_length: verdict.length } }
+  }
+
+  none
+}
+
+data Verdict { faults: Int, length: Size = 0 }
+
+// The weights only steer the search. A maze is accepted when it has no fault at all.
+fn judge(maze: Maze, recipe: Recipe) -> Verdict {
+  distances = solver.distances(maze)
+  if distances.size < maze.size * maze.size { return Verdict { faults: 2000 } }
+  routes = solver.shortest_routes(maze)
+  route = routes.first() else return Verdict { faults: 1000 }
+
+  walk = Walk.along(maze, route)
+  far_holds =
+    jams.held_gates(walk).count(it => it.gate.post.distance(it.wedge.post) >= maze.size - 1)
+  detour = route.size - (distances.get(maze.entrance) else 0)
+  idle_gates =
+    maze.gates.count(gate => not Heading.all.any(it => walk.cord.has(gate.post.beside(it))))
+  faults = 6 * max(recipe.holds - far_holds, 0)
+    + 2 * min(routes.size - 1, 2)
+    + max(recipe.length - route.size, 0)
+    + max(recipe.length / 3 - detour, 0)
+    + 2 * max(idle_gates - maze.gates.size / 4, 0)
+    + max(open_squares(maze) - maze.size / 3, 0)
+  Verdict { faults, length: route.size }
+}
+
+// Counts the posts that have neither a wall nor a gate, which make a maze look like a field.
+fn open_squares(maze: Maze) -> Int {
+  posts(maze.size).count(post => {
+    Heading.all.all(it => maze.doorways.has(post.beside(it)))
+      and not maze.gates.any(it => it.post == post)
+  })
+}
+
+fn posts(size: Int) -> List<Spot> {
+  side = size - 1
+  List.filled_by(side * side, i => Spot { x: 2 + 2 * (i % side), y: 2 + 2 * (i / side) })
+}
+
+fn draft(recipe: Recipe, edit rng: Rng) -> Maze {
+  entrance = Spot { x: recipe.size, y: 2 * recipe.size - 1 }
+  var maze = Maze {
+    size: recipe.size,
+    entrance,
+    doorways: Set(),
+    gates: [],
+    steps_per_bell: recipe.steps_per_bell,
+    cord_length: recipe.length + 2,
+  }
+
+  var visited = Set.of([entrance])
+  carve(edit maze, entrance, edit visited, edit rng)
+  for color in recipe.swinging { hang_gate(edit maze, color, :swings_clockwise, edit rng) }
+  for color in recipe.wheeling { hang_gate(edit maze, color, :wheels, edit rng) }
+  maze
+}
+
+// Opens winding passages from this room to every room that hasn't been visited.
+fn carve(edit maze: Maze, room: Spot, edit visited: Set<Spot>, edit rng: Rng) {
+  for heading in rng.sample(Heading.all, 4) {
+    next = room.beyond(heading)
+    if not maze.contains(next) or visited.has(next) { continue }
+    visited.add(next)
+    maze.doorways.add(room.beside(heading))
+    carve(edit maze, next, edit visited, edit rng)
+  }
+}
+
+// Gates never hang on neighboring posts, so no two can meet in a doorway.
+fn hang_gate(edit maze: Maze, color: Color, like: Motion, edit rng: Rng) {
+  free = posts(maze.size).filter(post => maze.gates.all(it => it.post.distance(post) > 2))
+  post = rng.choice(free) else return
+  motion: Motion = match like {
+    :wheels => :wheels
+    else => if rng.chance(0.5) { :swings_clockwise } else { :swings_counterclockwise }
+  }
+
+  gate = Gate { post, color, start: Heading.all[rng.below(4)], motion }
+  for doorway in gate.doorways() { maze.doorways.add(doorway) }
+  maze.gates.push(gate)
+}
+
+// Moves one gate, or builds or knocks down one wall.
+fn change(maze: Maze, edit rng: Rng) -> Maze {
+  var changed = copy maze
+  if rng.chance(0.35) {
+    gate = changed.gates.remove(rng.below(changed.gates.size))
+    hang_gate(edit changed, gate.color, gate.motion, edit rng)
+    return changed
+  }
+
+  post = rng.choice(posts(maze.size)) else return changed
+  doorway = post.beside(Heading.all[rng.below(4)])
+  if not maze.doorways.has(doorway) {
+    changed.doorways.add(doorway)
+  } else if not maze.gates.any(gate => gate.doorways().has(doorway)) {
+    changed.doorways.swap_remove(doorway)
+  }
+
+  changed
+}

@@ -1,0 +1,28 @@
+import ./plan
+
+const small = Recipe {
+  size: 5,
+  steps_per_bell: 3,
+  swinging: [:gold, :gold],
+  wheeling: [:jade],
+  length: 11,
+  holds: 1,
+}
+
+test "a maze that's built has one route, which takes all of the cord and holds a gate" {
+  mazes = List.filled_by(30, seed => attempt(small, seed)).filter_map(it => it)
+  expect mazes.size >= 5
+  for maze in mazes {
+    [route] = solver.shortest_routes(maze) else panic("there isn't exactly one route")
+    expect route.size == maze.cord_length and route.size >= 11
+    expect not jams.held_gates(Walk.along(maze, route)).is_empty()
+  }
+}
+
+test "a maze that's built can be drawn and read back" {
+  seed = each(0..10)
+  maze = attempt(small, seed) else return
+  again = plan.read(plan.write(maze), maze.steps_per_bell, maze.cord_length)
+  expect again.doorways == maze.doorways and again.entrance == maze.entrance
+  expect again.gates.size == 3 and maze.gates.all(gate => again.gates.has(gate))
+}
