@@ -31,3 +31,10 @@ pub fn courtyard(cord_length: Size = 14) -> Maze {
     panic("the courtyard is misdrawn")
   }
 }
+
+// The way through each chamber, as a separate solver found it.
+pub const answers: List<Text> = [
+  "wneeenww", "eenwnnws", "eennwnwwwsee", "eennnwsswwswnnee", "wneeeennwnnnwwswses", "nenenwnwwses",
+  "neesennnwnnnwwwsswsee", "wnnesennesennwwnwwsse", "nennneennwwwwswswssseenen",
+  "wwneenwwwwnnenwnnneeseseessw", "enwwwnnwnenenesenesesswww", "eeeennnwsswwwwnnnwnnnnesenessssswn",
+]
