@@ -1,3 +1,4 @@
+import test_tabs { BrowserTab }
 import ./grid { Heading }
 import ./maze { Maze }
 import ./plan
@@ -38,3 +39,8 @@ pub const answers: List<Text> = [
   "neesennnwnnnwwwsswsee", "wnnesennesennwwnwwsse", "nennneennwwwwswswssseenen",
   "wwneenwwwwnnenwnnneeseseessw", "enwwwnnwnenenesenesesswww", "eeeennnwsswwwwnnnwnnnnesenessssswn",
 ]
+
+// Presses the arrow keys for a route.
+pub fn keys(tab: BrowserTab, letters: Str) {
+  for heading in route(letters) { tab.press(["up", "right", "down", "left"][Int(heading)]) }
+}

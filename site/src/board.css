@@ -1,0 +1,37 @@
+#board {
+  display: block;
+  width: 100%;
+  touch-action: none;
+  user-select: none;
+  -webkit-tap-highlight-color: transparent;
+  stroke-linecap: round;
+  stroke-linejoin: round;
+}
+
+.frame { fill: #b4552d }
+.meander { fill: none; stroke: #2b1a16; stroke-width: .07; stroke-linecap: square; stroke-linejoin: miter }
+.tile { fill: #8a5a2b; opacity: .07 }
+.porch { fill: #dfc497 }
+
+.wall-shadow { stroke: #4a2a12; stroke-width: .38; opacity: .22 }
+.wall { stroke: #2b1a16; stroke-width: .34 }
+.wall-top { stroke: #54362b; stroke-width: .12 }
+
+.center circle { fill: #2b1a16 }
+.ray { fill: #b4552d }
+.bell { fill: var(--bell) }
+
+.cord, .cord-shadow, .cord-twist, .cord-shine { fill: none }
+.cord-shadow { stroke: #4a2a12; stroke-width: .26; opacity: .25 }
+.cord { stroke: var(--cord); stroke-width: .24 }
+.cord-twist { stroke: #8f1514; stroke-width: .24; stroke-dasharray: .04 .13; stroke-linecap: butt; opacity: .6 }
+.cord-shine { stroke: #ff9d88; stroke-width: .06; opacity: .55 }
+.peg { fill: #54362b; stroke: var(--cord); stroke-width: .12 }
+
+.ball { transition: translate .09s linear, opacity .4s; cursor: grab }
+.ball.arrived { opacity: 0 }
+.yarn { transition: rotate .25s, scale .25s }
+.yarn circle { fill: var(--cord); stroke: #7d1413; stroke-width: .05 }
+.yarn path { fill: none; stroke: #ff9d88; stroke-width: .045 }
+.count { fill: #f7ead0; stroke: #2b1a16; stroke-width: .035; transition: fill .15s }
+.count.lit { fill: #2b1a16 }

@@ -1,0 +1,50 @@
+// The geometry of the board. Its SVG uses the plan's own coordinates, so a room is 2 wide.
+import ./grid { Spot }
+import ./maze { Gate, Maze }
+import ./walk { Walk }
+
+// The frame round the outer wall is this wide.
+pub const margin = 1.0
+
+pub fn board_width(maze: Maze) -> F64 { F64(2 * maze.size) + 2.0 * margin }
+
+// The outer wall has a gap below the entrance, through which the cord comes in.
+pub fn walls(maze: Maze) -> Text {
+  var path = ""
+  for y in 0..=2 * maze.size {
+    for x in 0..=2 * maze.size {
+      spot = Spot { x, y }
+      if (x + y) % 2 == 0 or maze.doorways.has(spot) or spot == maze.entrance.beside(:south) {
+        continue
+      }
+
+      path.add(if y % 2 == 0 { "M{x - 1} {y}h2" } else { "M{x} {y - 1}v2" })
+    }
+  }
+
+  path
+}
+
+// The cord from the peg outside the entrance. It curves through each room, from door to door.
+pub fn cord(walk: Walk) -> Text {
+  start = walk.maze.entrance
+  var path = "M{start.x} {F64(start.y + 1) + margin / 2.0}V{start.y + 1}"
+  for i, doorway in walk.cord {
+    room = walk.room_at(i)
+    path.add("Q{room.x} {room.y} {doorway.x} {doorway.y}")
+  }
+
+  "{path}L{walk.room().x} {walk.room().y}"
+}
+
+// How far clockwise of north the gate points. A wheel's angle keeps growing, so that it's always
+// seen to turn the short way.
+pub fn degrees(gate: Gate, moves: Int) -> Int { 90 * (Int(gate.start) + gate.quarters(moves)) }
+
+// A bowed line from one post to another, which shows that their gates are linked.
+pub fn link(from: Spot, to: Spot) -> Text {
+  (dx, dy) = (F64(to.x - from.x), F64(to.y - from.y))
+  "M{from.x} {from.y}q{dx / 2.0 + dy / 5.0} {dy / 2.0 - dx / 5.0} {dx} {dy}"
+}
+
+expect link(Spot { x: 2, y: 2 }, Spot { x: 12, y: 2 }) == "M2 2q5 -2 10 0"
