@@ -27,6 +27,7 @@ view Page() {
       <aside>
         <h2>{game.level.title}</h2>
         <p class="lesson">{game.level.lesson}</p>
+        <p class="story" role="status">{game.status}</p>
       </aside>
     </main>
   </div>

@@ -1,12 +1,15 @@
 #board {
   display: block;
   width: 100%;
+  cursor: pointer;
   touch-action: none;
   user-select: none;
   -webkit-tap-highlight-color: transparent;
   stroke-linecap: round;
   stroke-linejoin: round;
 }
+
+#board.dragging, #board.dragging * { cursor: grabbing }
 
 .frame { fill: #b4552d }
 .meander { fill: none; stroke: #2b1a16; stroke-width: .07; stroke-linecap: square; stroke-linejoin: miter }
@@ -26,6 +29,7 @@
 .cord { stroke: var(--cord); stroke-width: .24 }
 .cord-twist { stroke: #8f1514; stroke-width: .24; stroke-dasharray: .04 .13; stroke-linecap: butt; opacity: .6 }
 .cord-shine { stroke: #ff9d88; stroke-width: .06; opacity: .55 }
+.cord-to-come { fill: none; stroke: var(--cord); stroke-width: .2; opacity: .3 }
 .peg { fill: #54362b; stroke: var(--cord); stroke-width: .12 }
 
 .ball { transition: translate .09s linear, opacity .4s; cursor: grab }

@@ -2,6 +2,7 @@
 import ./game
 import ./gates { Gates, Sweeps }
 import ./maze { Maze }
+import ./pointer
 import ./shapes { margin }
 import ./walk { Walk }
 
@@ -14,10 +15,18 @@ pub view Board() {
     viewBox="{-margin} {-margin} {@width} {@width}"
     role="img"
     aria-label="A maze of {@maze.size} by {@maze.size} rooms"
+    class.dragging={pointer.is_dragging}
+    on.pointerdown={pointer.press(event)}
+    on.pointermove={pointer.move(event)}
+    on.pointerup={pointer.release(event)}
+    on.pointercancel={pointer.release(event)}
   >
     <Floor maze={@maze}/>
     <Sweeps walk={game.seen}/>
     <Center maze={@maze}/>
+    if game.play.is_looking_back() {
+      <path class="cord-to-come" d={shapes.cord(game.play.walk)}/>
+    }
     <Cord walk={game.seen}/>
     <Walls maze={@maze}/>
     <Gates walk={game.seen}/>

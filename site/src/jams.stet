@@ -14,6 +14,10 @@ pub fn jammed_from(walk: Walk, color: Color) -> Int? {
   none
 }
 
+pub fn moved_at(walk: Walk, step: Int, color: Color) -> Bool {
+  walk.moves_at(step, color) != walk.moves_at(step - 1, color)
+}
+
 // A gate that the walk passed while it would have been shut, had a linked gate not been jammed.
 pub data HeldGate { gate: Gate, wedge: Gate, step: Int }
 

@@ -8,6 +8,16 @@ pub const margin = 1.0
 
 pub fn board_width(maze: Maze) -> F64 { F64(2 * maze.size) + 2.0 * margin }
 
+// The room nearest to a point, which is given as fractions of the board's width and height.
+pub fn room_at(maze: Maze, across: F64, down: F64) -> Spot {
+  Spot { x: nearest_room(maze, across), y: nearest_room(maze, down) }
+}
+
+fn nearest_room(maze: Maze, fraction: F64) -> Int {
+  rooms = (fraction * board_width(maze) - margin) / 2.0
+  2 * rooms.floor().to_int_clamped(0, maze.size - 1) + 1
+}
+
 // The outer wall has a gap below the entrance, through which the cord comes in.
 pub fn walls(maze: Maze) -> Text {
   var path = ""

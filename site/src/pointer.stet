@@ -1,0 +1,63 @@
+// Turns presses and drags on the board into moves.
+import ./game
+import ./grid { Spot }
+import ./shapes
+import ./words
+
+// A drag keeps the purpose that it began with, so scrubbing can never cut the cord by a slip.
+type Purpose = draw | scrub
+data Drag { pointer: Int, purpose: Purpose, room: Spot }
+
+var drag: Drag? = none
+
+pub live is_dragging = @drag is not none
+
+fn room_under(event: PointerEvent) -> Spot {
+  shapes.room_at(game.level.maze, event.x / event.width, event.y / event.height)
+}
+
+pub fn press(event: PointerEvent) {
+  if event.button != 0 { return }
+
+  (room, ball) = (room_under(event), game.seen.room())
+  @drag = Drag { pointer: event.id, purpose: :draw, room }
+  if room == ball { return }
+
+  if game.play.step_in(room) is some(step) {
+    @drag = Drag { pointer: event.id, purpose: :scrub, room }
+    game.scrub(step)
+  } else if room.x != ball.x and room.y != ball.y {
+    refuse("Start from the ball, or tap a room in line with it.")
+  } else if game.play.heading_to(room) is none {
+    refuse(words.refusal(:own_cord))
+  } else {
+    draw_to(room)
+  }
+}
+
+pub fn move(event: PointerEvent) {
+  held = @drag else return
+  room = room_under(event)
+  if held.pointer != event.id or room == held.room { return }
+
+  @drag = Drag { ..held, room }
+  match held.purpose {
+    :draw => draw_to(room)
+    :scrub => if game.play.step_in(room) is some(step) { game.scrub(step) }
+  }
+}
+
+pub fn release(event: PointerEvent) {
+  if @drag?.pointer == event.id { @drag = none }
+}
+
+// The drag ends at the center, so that a hand that wobbles there doesn't undo the win.
+fn draw_to(room: Spot) {
+  game.follow(room)
+  if game.seen.has_arrived() { @drag = none }
+}
+
+fn refuse(reason: Str) {
+  @drag = none
+  game.say(reason)
+}

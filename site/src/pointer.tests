@@ -1,0 +1,67 @@
+import test_tabs { css, open_blank_tab, open_tab }
+import ./helpers { drag, drawn_cord, keys, status }
+
+with test_tabs
+
+const three_steps = "M5 10.5V10Q5 9 4 9Q3 9 3 8Q3 7 4 7L5 7"
+const one_step = "M5 10.5V10Q5 9 4 9L3 9"
+
+test "dragging lays the cord, even if the pointer skips rooms, and stops at the center" {
+  tab = open_tab("/")
+  drag(tab, [(5, 9), (3, 9), (3, 7), (9, 7), (9, 5), (5, 5), (7, 5)])
+  expect status(tab) == "You've reached the center."
+}
+
+test "dragging the ball backward reels the cord in" {
+  tab = open_tab("/")
+  drag(tab, [(5, 9), (3, 9), (3, 7), (5, 7), (3, 7), (3, 9)])
+  expect drawn_cord(tab) == one_step and tab.count(css(".cord-to-come")) == 0
+}
+
+test "dragging along the cord scrubs, and straying from it cuts nothing" {
+  tab = open_tab("/")
+  keys(tab, "wne")
+  drag(tab, [(3, 7), (1, 7), (1, 9), (3, 9)])
+  expect drawn_cord(tab) == one_step
+  expect tab.attribute(css(".cord-to-come"), "d") == three_steps
+}
+
+test "a tap walks in a straight line, and a tap elsewhere says what to do" {
+  tab = open_tab("/")
+  drag(tab, [(1, 1), (3, 9)])
+  expect status(tab) == "Start from the ball, or tap a room in line with it."
+  drag(tab, [(3, 9)])
+  drag(tab, [(9, 9)])
+  expect status(tab) == "The cord can't cross itself."
+  drag(tab, [(3, 5)])
+  expect drawn_cord(tab) == "M5 10.5V10Q5 9 4 9Q3 9 3 8Q3 7 3 6L3 5"
+}
+
+test "a shut gate stops a drag, and says so" {
+  tab = open_tab("/")
+  drag(tab, [(5, 9), (5, 7), (9, 7)])
+  expect status(tab) == "That gold gate is shut."
+  expect drawn_cord(tab) == "M5 10.5V10Q5 9 5 8L5 7"
+}
+
+test "a pointer that has been let go draws nothing" {
+  tab = open_tab("/")
+  drag(tab, [(5, 9), (3, 9)])
+  tab.point_at(css("#board"), 3.0, 7.0)
+  expect drawn_cord(tab) == one_step
+}
+
+test "a touch that's interrupted keeps its cord, and the next one goes on" {
+  tab = open_blank_tab()
+  tab.add_touch_screen()
+  tab.visit("/")
+  tab.finger_down(css("#board"), 5.0, 9.0)
+  tab.finger_move(css("#board"), 3.0, 9.0)
+  tab.cancel_touch()
+  expect drawn_cord(tab) == one_step and tab.count(css("#board.dragging")) == 0
+
+  tab.finger_down(css("#board"), 3.0, 7.0)
+  tab.finger_move(css("#board"), 5.0, 7.0)
+  tab.finger_up()
+  expect drawn_cord(tab) == three_steps
+}

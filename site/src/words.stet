@@ -1,0 +1,54 @@
+// What the page says about a walk.
+import ./grid { Heading }
+import ./jams
+import ./maze { Color }
+import ./walk { Obstacle, Walk }
+
+pub fn refusal(obstacle: Obstacle) -> Text {
+  match obstacle {
+    :arrived => "You're already at the center."
+    :wall => "A wall is in the way."
+    :gate(color) => "That {color.name} gate is shut."
+    :own_cord => "The cord can't cross itself."
+    :out_of_cord => "There's no cord left. Reel some in, and try another way."
+  }
+}
+
+// What happened at the walk's last step.
+pub fn story(walk: Walk) -> Text {
+  step = walk.length()
+  if step == 0 {
+    return "Drag from the ball, tap a room in line with it, or use the arrow keys."
+  }
+
+  if walk.has_arrived() { return "You've reached the center." }
+
+  var sentences = List<Text>()
+  jammed = walk.maze.colors().filter(color => jams.jammed_from(walk, color) == step)
+  if walk.maze.rings_at(step) { sentences.push(bell_story(walk)) }
+  if not jammed.is_empty() { sentences.push("The cord has jammed {names(jammed)}.") }
+  if walk.cord_left() == 0 {
+    sentences.push("The cord has run out.")
+  } else if Heading.all.all(heading => walk.obstacle(heading) is not none) {
+    sentences.push("There's no way on from here.")
+  }
+
+  if sentences.is_empty() { "Step {step}." } else { sentences.join(" ") }
+}
+
+fn bell_story(walk: Walk) -> Text {
+  moved = walk.maze.colors().filter(color => jams.moved_at(walk, walk.length(), color))
+  stuck = walk.maze.colors().filter(color => not moved.has(color))
+  if stuck.is_empty() { return "The bell rings, and every gate swings." }
+  if moved.is_empty() { return "The bell rings, and every gate sticks." }
+  "The bell rings, and every gate swings but {names(stuck)}."
+}
+
+pub fn names(colors: [Color]) -> Text {
+  last = colors.last() else return ""
+  if colors.size == 1 { return last.name }
+  "{colors[..colors.size - 1].map(color => color.name).join(", ")} and {last.name}"
+}
+
+expect names([:gold]) == "gold"
+expect names([:gold, :jade, :violet]) == "gold, jade and violet"

@@ -1,0 +1,10 @@
+import ./helpers { courtyard, route }
+
+fn told(letters: Str) -> Text { story(Walk.along(courtyard(), route(letters))) }
+
+expect told("ww") == "Step 2."
+expect told("wwn") == "The bell rings, and every gate swings."
+expect told("nee") == "The bell rings, and every gate swings but gold. The cord has jammed gold."
+expect told("neennwnww") == "The bell rings, and every gate sticks."
+expect told("nwwse") == "There's no way on from here."
+expect story(Walk.along(courtyard(cord_length: 2), route("ww"))) == "The cord has run out."
