@@ -1,6 +1,7 @@
 import ./board { Board }
 import ./game
 import ./grid { Heading }
+import ./timeline { Gauges, Timeline }
 
 table heading_for(key: Str) -> Heading? {
   "ArrowUp"    => :north
@@ -27,6 +28,8 @@ view Page() {
       <aside>
         <h2>{game.level.title}</h2>
         <p class="lesson">{game.level.lesson}</p>
+        <Gauges walk={game.seen}/>
+        <Timeline/>
         <p class="story" role="status">{game.status}</p>
       </aside>
     </main>

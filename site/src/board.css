@@ -30,6 +30,8 @@
 .cord-twist { stroke: #8f1514; stroke-width: .24; stroke-dasharray: .04 .13; stroke-linecap: butt; opacity: .6 }
 .cord-shine { stroke: #ff9d88; stroke-width: .06; opacity: .55 }
 .cord-to-come { fill: none; stroke: var(--cord); stroke-width: .2; opacity: .3 }
+.bead circle { fill: #7d1413 }
+.bead path { fill: var(--bell) }
 .peg { fill: #54362b; stroke: var(--cord); stroke-width: .12 }
 
 .ball { transition: translate .09s linear, opacity .4s; cursor: grab }

@@ -6,6 +6,8 @@ import ./pointer
 import ./shapes { margin }
 import ./walk { Walk }
 
+const bell_shape = "M0-.38c.17 0 .22.14.23.28c.01.16.05.22.12.3h-.7c.07-.08.11-.14.12-.3c.01-.14.06-.28.23-.28zM-.09.25a.09.09 0 0 0 .18 0z"
+
 pub view Board() {
   live maze = game.level.maze
   live width = shapes.board_width(@maze)
@@ -78,13 +80,11 @@ view Center(maze: Maze) {
       <path class="ray" d="M-.13-.55L0-.82L.13-.55z" transform="rotate({F64(ray) * 22.5})"/>
     }
     <circle r=".58"/>
-    <path
-      class="bell"
-      d="M0-.38c.17 0 .22.14.23.28c.01.16.05.22.12.3h-.7c.07-.08.11-.14.12-.3c.01-.14.06-.28.23-.28zM-.09.25a.09.09 0 0 0 .18 0z"
-    />
+    <path class="bell" d={bell_shape}/>
   </g>
 }
 
+// A bead marks each room in which the bell rang.
 view Cord(walk: Walk) {
   path = shapes.cord(walk)
 
@@ -92,6 +92,13 @@ view Cord(walk: Walk) {
   <path class="cord" d={path}/>
   <path class="cord-twist" d={path}/>
   <path class="cord-shine" d={path}/>
+  for step in walk.maze.bell_steps() if step < walk.length() {
+    (x, y) = shapes.on_cord(walk, step)
+    <g class="bead" transform="translate({x} {y})">
+      <circle r=".27"/>
+      <path d={bell_shape} transform="scale(.48)"/>
+    </g>
+  }
   <circle class="peg" cx={walk.maze.entrance.x} cy={F64(2 * walk.maze.size) + margin / 2.0} r=".2"/>
 }
 

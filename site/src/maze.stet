@@ -52,6 +52,11 @@ pub fn Maze.contains(self, spot: Spot) -> Bool { 0 < spot.x < 2 * @size and 0 < 
 
 pub fn Maze.rings_at(self, step: Int) -> Bool { step > 0 and step % @steps_per_bell == 0 }
 
+// Each step at which the bell rings, as far as the cord goes.
+pub fn Maze.bell_steps(self) -> List<Int> {
+  List.filled_by(@cord_length / @steps_per_bell, i => (i + 1) * @steps_per_bell)
+}
+
 // The colors that have a gate in this maze.
 pub fn Maze.colors(self) -> List<Color> {
   Color.all.filter(color => @gates.any(gate => gate.color == color))

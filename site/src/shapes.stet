@@ -47,6 +47,12 @@ pub fn cord(walk: Walk) -> Text {
   "{path}L{walk.room().x} {walk.room().y}"
 }
 
+// The middle of the cord's curve through the room that it entered at this step, and has since left.
+pub fn on_cord(walk: Walk, step: Int) -> (F64, F64) {
+  (way_in, room, way_out) = (walk.cord[step - 1], walk.room_at(step), walk.cord[step])
+  (F64(way_in.x + 2 * room.x + way_out.x) / 4.0, F64(way_in.y + 2 * room.y + way_out.y) / 4.0)
+}
+
 // How far clockwise of north the gate points. A wheel's angle keeps growing, so that it's always
 // seen to turn the short way.
 pub fn degrees(gate: Gate, moves: Int) -> Int { 90 * (Int(gate.start) + gate.quarters(moves)) }
