@@ -54,6 +54,7 @@ main {
 
 aside { display: grid; gap: 1.1rem }
 aside h2 { font-size: 2.1rem; font-weight: 500; line-height: 1.1 }
+aside h2, .lesson { margin: 0 }
 .lesson { color: var(--faint); font-size: 1rem; line-height: 1.5 }
 
 @media (prefers-reduced-motion: reduce) {

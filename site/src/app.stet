@@ -1,25 +1,11 @@
 import ./board { Board }
 import ./game
-import ./grid { Heading }
+import ./keyboard
+import ./panel { Controls }
 import ./timeline { Gauges, Timeline }
 
-table heading_for(key: Str) -> Heading? {
-  "ArrowUp"    => :north
-  "ArrowRight" => :east
-  "ArrowDown"  => :south
-  "ArrowLeft"  => :west
-  else         => none
-}
-
-fn press(event: KeyEvent) {
-  if event.ctrl or event.meta or event.alt { return }
-  heading = heading_for(event.key) else return
-  event.prevent_default()
-  game.move(heading)
-}
-
 view Page() {
-  <div class="page dark" on.keydown={press(event)}>
+  <div class="page dark" on.keydown={keyboard.press(event)}>
     <header class="top">
       <h1>"The Cord Jams the Gates"</h1>
     </header>
@@ -30,7 +16,7 @@ view Page() {
         <p class="lesson">{game.level.lesson}</p>
         <Gauges walk={game.seen}/>
         <Timeline/>
-        <p class="story" role="status">{game.status}</p>
+        <Controls/>
       </aside>
     </main>
   </div>

@@ -9,6 +9,8 @@
   stroke-linejoin: round;
 }
 
+#board:focus { outline: none }
+#board:focus-visible .frame { fill: #c4623a }
 #board.dragging, #board.dragging * { cursor: grabbing }
 
 .frame { fill: #b4552d }
@@ -41,3 +43,7 @@
 .yarn path { fill: none; stroke: #ff9d88; stroke-width: .045 }
 .count { fill: #f7ead0; stroke: #2b1a16; stroke-width: .035; transition: fill .15s }
 .count.lit { fill: #2b1a16 }
+
+.hint path { fill: #fff; stroke: #2b1a16; stroke-width: .07; animation: beckon .6s infinite alternate ease-in-out }
+
+@keyframes beckon { to { translate: 0 -.2px } }

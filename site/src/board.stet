@@ -15,8 +15,9 @@ pub view Board() {
   <svg
     id="board"
     viewBox="{-margin} {-margin} {@width} {@width}"
-    role="img"
-    aria-label="A maze of {@maze.size} by {@maze.size} rooms"
+    tabindex="0"
+    role="application"
+    aria-label="A maze of {@maze.size} by {@maze.size} rooms. Walk with the arrow keys."
     class.dragging={pointer.is_dragging}
     on.pointerdown={pointer.press(event)}
     on.pointermove={pointer.move(event)}
@@ -33,6 +34,12 @@ pub view Board() {
     <Walls maze={@maze}/>
     <Gates walk={game.seen}/>
     <Ball walk={game.seen}/>
+    if game.hint is some(heading) {
+      room = game.seen.room()
+      <g class="hint" transform="translate({room.x} {room.y}) rotate({90 * Int(heading)})">
+        <path d="M0-2l.48.55h-.28v.5h-.4v-.5h-.28z"/>
+      </g>
+    }
   </svg>
 }
 

@@ -51,6 +51,9 @@ pub view Timeline() {
           max={@walk.length()}
           value={Int(@shown)}
           on.input={game.scrub(value)}
+          on.keydown={if event.key.starts_with("Arrow") { event.stop_propagation() }}
+          // After a drag, the arrow keys go back to walking.
+          on.pointerup={Window.focus("board")}
         />
       </div>
     </div>

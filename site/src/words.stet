@@ -2,6 +2,7 @@
 import ./grid { Heading }
 import ./jams
 import ./maze { Color }
+import ./solver { Hint }
 import ./walk { Obstacle, Walk }
 
 pub fn refusal(obstacle: Obstacle) -> Text {
@@ -12,6 +13,20 @@ pub fn refusal(obstacle: Obstacle) -> Text {
     :own_cord => "The cord can't cross itself."
     :out_of_cord => "There's no cord left. Reel some in, and try another way."
   }
+}
+
+table direction(heading: Heading) -> Str {
+  :north => "up"
+  :east  => "right"
+  :south => "down"
+  :west  => "left"
+}
+
+pub fn advice(hint: Hint, walk: Walk) -> Text {
+  way = direction(hint.heading)
+  if hint.step == 0 { return "From the entrance, go {way}." }
+  if hint.step == walk.length() { return "The cord is right so far. Go {way}." }
+  "The cord is right as far as step {hint.step}. From there, go {way}."
 }
 
 // What happened at the walk's last step.

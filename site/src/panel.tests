@@ -1,0 +1,55 @@
+import test_tabs { css, open_tab }
+import ./helpers { drawn_cord, keys, status }
+
+with test_tabs
+
+test "cutting brings back the maze exactly as it was at that step" {
+  tab = open_tab("/")
+  keys(tab, "wne")
+  before = (drawn_cord(tab), tab.screen(), tab.count(css(".gate.jammed")))
+  expect tab.is_disabled("Cut here")
+
+  keys(tab, "eenw")
+  for _ in 0..4 { tab.press(",") }
+  tab.click("Cut here")
+  expect (drawn_cord(tab), tab.screen(), tab.count(css(".gate.jammed"))) == before
+  expect tab.count(css(".cord-to-come")) == 0
+}
+
+test "Undo brings back a cord that was lost, and passes over scrubbing" {
+  tab = open_tab("/")
+  expect tab.is_disabled("Undo") and tab.is_disabled("Start over")
+  keys(tab, "wnee")
+  whole = drawn_cord(tab)
+  tab.click("Start over")
+  tab.press("r")
+  expect drawn_cord(tab) == "M5 10.5V10L5 9"
+  tab.click("Undo")
+  expect drawn_cord(tab) == whole
+
+  tab.press(",")
+  tab.press(".")
+  tab.press("z")
+  expect tab.texts(css("#step")) == ["Step 3"] and tab.count(css(".cord-to-come")) == 0
+}
+
+test "a hint goes back to where the walk strayed, and cuts nothing" {
+  tab = open_tab("/")
+  keys(tab, "wnnn")
+  tab.click("Hint")
+  expect status(tab) == "The cord is right as far as step 2. From there, go right."
+  expect tab.attribute(css(".hint"), "transform") == "translate(3 7) rotate(90)"
+  expect tab.count(css(".cord-to-come")) == 1
+
+  keys(tab, "e")
+  expect tab.count(css(".hint")) == 0
+  tab.press("h")
+  expect status(tab) == "The cord is right so far. Go right."
+}
+
+test "the slider keeps the arrow keys while it has the focus" {
+  tab = open_tab("/")
+  keys(tab, "wne")
+  tab.press_in("Step on show", "left")
+  expect tab.texts(css("#step")) == ["Step 2"] and tab.count(css(".cord-to-come")) == 1
+}
