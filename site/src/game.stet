@@ -1,12 +1,16 @@
 // The maze that's open, and the walk that's being drawn in it.
+import router
 import extra/undo { History }
 import ./chambers { Level, chambers }
 import ./grid { Heading, Spot }
+import ./place { Place }
 import ./play { Play }
+import ./progress
 import ./solver
 import ./walk { Walk }
 import ./words
 
+pub var place = Place.chamber(1)
 pub var level: Level = chambers[0]
 pub var play = Play(Walk(chambers[0].maze))
 
@@ -20,6 +24,28 @@ pub live seen = @play.seen()
 pub live status = @notice else words.story(@seen)
 pub live can_undo = @history.can_undo()
 
+live requested = Place.parse(router.query("maze") else "")
+
+task follow_address {
+  restart on @requested
+
+  wanted = @requested else {
+    router.replace("?maze={(progress.first_unsolved() else Place.chamber(1)).id()}")
+    return
+  }
+
+  match wanted {
+    :chamber(number) => open(wanted, chambers[number - 1])
+  }
+}
+
+fn open(place: Place, level: Level) {
+  @place = place
+  @level = level
+  @history.clear()
+  show(Play(Walk.along(level.maze, progress.visit(place).route)))
+}
+
 // Every change to the walk, or to the step on show, ends here.
 fn show(take next: Play) {
   @play = next
@@ -29,13 +55,19 @@ fn show(take next: Play) {
 
 // Undo takes back changes to the cord, and not mere scrubbing.
 fn change(take next: Play) {
-  if next.walk.cord != @play.walk.cord { @history.record(@play) }
+  if next.walk.cord != @play.walk.cord {
+    @history.record(@play)
+    progress.keep_walk(@place, next.walk)
+  }
+
   show(next)
 }
 
 pub fn undo() {
   var earlier = copy @play
-  if @history.undo(edit earlier) { show(earlier) }
+  if not @history.undo(edit earlier) { return }
+  progress.keep_walk(@place, earlier.walk)
+  show(earlier)
 }
 
 // Returns false if something is in the way.
@@ -65,6 +97,7 @@ pub fn cut(step: Size) {
 // Shows the last step that's on the way to the center, and points the way on from there.
 pub fn give_hint() {
   found = solver.hint(@play.walk) else return
+  progress.keep_hint(@place)
   scrub(found.step)
   @hint = found.heading
   @notice = words.advice(found, @play.walk)

@@ -53,7 +53,7 @@ pub view Timeline() {
           on.input={game.scrub(value)}
           on.keydown={if event.key.starts_with("Arrow") { event.stop_propagation() }}
           // After a drag, the arrow keys go back to walking.
-          on.pointerup={Window.focus("board")}
+          on.pointerup={if not event.touch { Window.focus("board") }}
         />
       </div>
     </div>

@@ -1,0 +1,64 @@
+import test_tabs { BrowserTab, css, open_blank_tab, open_tab }
+import ./helpers { answers, drawn_cord, keys, status }
+
+with test_tabs
+
+fn title(tab: BrowserTab) -> Text { tab.texts(css("h2")).join("") }
+
+test "each chamber keeps its own cord, through Back and a reload" {
+  tab = open_tab("/")
+  keys(tab, "wn")
+  first = drawn_cord(tab)
+  tab.click("2. The Wedge")
+  expect title(tab) == "The Wedge" and tab.address() == "/?maze=2"
+  expect tab.texts(css("#step")) == ["Step 0"] and tab.is_disabled("Undo")
+
+  keys(tab, "e")
+  tab.back()
+  expect title(tab) == "The Bell" and drawn_cord(tab) == first
+  tab.forward()
+  tab.reload()
+  expect title(tab) == "The Wedge" and tab.texts(css("#step")) == ["Step 1"]
+}
+
+test "a chamber stays solved, and the page opens at the first that isn't" {
+  tab = open_tab("/")
+  keys(tab, answers[0])
+  tab.click("Start over")
+  tab.click("Hint")
+  tab.click("2. The Wedge")
+  tab.click("Hint")
+  keys(tab, answers[1])
+  expect tab.texts(css(".solved")) == ["1", "2"] and tab.texts(css(".unaided")) == ["1"]
+  expect tab.is_visible("2. The Wedge, solved with hints")
+
+  tab.visit("/")
+  expect title(tab) == "Three Sisters"
+}
+
+test "an address that names no maze opens the first" {
+  tab = open_tab("/?maze=99")
+  expect title(tab) == "The Bell" and tab.address() == "/?maze=1"
+}
+
+test "two tabs don't lose each other's progress" {
+  (one, two) = (open_tab("/?maze=1"), open_tab("/?maze=2"))
+  keys(one, "wnee")
+  keys(two, answers[1])
+  keys(one, "enww")
+  expect one.texts(css(".solved")) == ["1", "2"] and title(two) == "The Wedge"
+}
+
+test "a saved route is only followed as far as the rules allow" {
+  tab = open_blank_tab()
+  tab.store(:local, "cord-and-gates", `{"visits":{"1":{"route":["north","east","east"]}}}`)
+  tab.visit("/")
+  expect tab.texts(css("#step")) == ["Step 1"]
+}
+
+test "the game goes on when nothing can be saved" {
+  tab = open_tab("/")
+  tab.set_storage_full(true)
+  keys(tab, answers[0])
+  expect status(tab).starts_with("You've reached the center")
+}
