@@ -22,8 +22,11 @@
 .wall { stroke: #2b1a16; stroke-width: .34 }
 .wall-top { stroke: #54362b; stroke-width: .12 }
 
-.center circle { fill: #2b1a16 }
-.ray { fill: #b4552d }
+.disc { fill: #2b1a16 }
+.rays { fill: #b4552d; transition: scale .8s cubic-bezier(.3, 1.6, .5, 1), fill .8s }
+.glow { scale: 0; transition: scale .9s ease-out }
+.won .glow { scale: 1 }
+.won .rays { scale: 1.45; fill: #ee9b0b; animation: turn 24s linear infinite }
 .bell { fill: var(--bell) }
 
 .cord, .cord-shadow, .cord-twist, .cord-shine { fill: none }
@@ -32,6 +35,7 @@
 .cord-twist { stroke: #8f1514; stroke-width: .24; stroke-dasharray: .04 .13; stroke-linecap: butt; opacity: .6 }
 .cord-shine { stroke: #ff9d88; stroke-width: .06; opacity: .55 }
 .cord-to-come { fill: none; stroke: var(--cord); stroke-width: .2; opacity: .3 }
+.cord-gleam { fill: none; stroke: #ffe08a; stroke-width: .11; stroke-dasharray: 1; animation: gleam 1.2s ease-in-out }
 .bead circle { fill: #7d1413 }
 .bead path { fill: var(--bell) }
 .peg { fill: #54362b; stroke: var(--cord); stroke-width: .12 }
@@ -47,3 +51,5 @@
 .hint path { fill: #fff; stroke: #2b1a16; stroke-width: .07; animation: beckon .6s infinite alternate ease-in-out }
 
 @keyframes beckon { to { translate: 0 -.2px } }
+@keyframes turn { to { rotate: 360deg } }
+@keyframes gleam { from { stroke-dashoffset: -1 } }

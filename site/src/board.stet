@@ -18,6 +18,7 @@ pub view Board() {
     tabindex="0"
     role="application"
     aria-label="A maze of {@maze.size} by {@maze.size} rooms. Walk with the arrow keys."
+    class.won={game.seen.has_arrived()}
     class.dragging={pointer.is_dragging}
     on.pointerdown={pointer.press(event)}
     on.pointermove={pointer.move(event)}
@@ -26,12 +27,12 @@ pub view Board() {
   >
     <Floor maze={@maze}/>
     <Sweeps walk={game.seen}/>
-    <Center maze={@maze}/>
     if game.play.is_looking_back() {
       <path class="cord-to-come" d={shapes.cord(game.play.walk)}/>
     }
     <Cord walk={game.seen}/>
     <Walls maze={@maze}/>
+    <Center maze={@maze}/>
     <Gates walk={game.seen}/>
     <Ball walk={game.seen}/>
     if game.hint is some(heading) {
@@ -59,6 +60,11 @@ view Floor(maze: Maze) {
       <stop offset=".6" stop-color="#f0dcb4"/>
       <stop offset="1" stop-color="#d9b988"/>
     </radialGradient>
+    <radialGradient id="glow">
+      <stop offset="0" stop-color="#fff6c8"/>
+      <stop offset=".35" stop-color="#ffd45e" stop-opacity=".6"/>
+      <stop offset="1" stop-color="#ffd45e" stop-opacity="0"/>
+    </radialGradient>
   </defs>
   <rect class="frame" x="-1" y="-1" width={side + 2} height={side + 2} rx=".3"/>
   for quarter in 0..4 {
@@ -83,10 +89,13 @@ view Walls(maze: Maze) {
 // The bell hangs over the center.
 view Center(maze: Maze) {
   <g class="center" transform="translate({maze.size} {maze.size})">
-    for ray in 0..16 {
-      <path class="ray" d="M-.13-.55L0-.82L.13-.55z" transform="rotate({F64(ray) * 22.5})"/>
-    }
-    <circle r=".58"/>
+    <circle class="glow" r="4.5" fill="url(#glow)"/>
+    <g class="rays">
+      for ray in 0..16 {
+        <path class="ray" d="M-.13-.55L0-.82L.13-.55z" transform="rotate({F64(ray) * 22.5})"/>
+      }
+    </g>
+    <circle class="disc" r=".58"/>
     <path class="bell" d={bell_shape}/>
   </g>
 }
@@ -99,6 +108,7 @@ view Cord(walk: Walk) {
   <path class="cord" d={path}/>
   <path class="cord-twist" d={path}/>
   <path class="cord-shine" d={path}/>
+  if walk.has_arrived() { <path class="cord-gleam" d={path} pathLength="1"/> }
   for step in walk.maze.bell_steps() if step < walk.length() {
     (x, y) = shapes.on_cord(walk, step)
     <g class="bead" transform="translate({x} {y})">

@@ -46,8 +46,14 @@ fn open(place: Place, level: Level) {
   show(Play(Walk.along(level.maze, progress.visit(place).route)))
 }
 
-// Every change to the walk, or to the step on show, ends here.
+// Whatever the player does takes over from a replay.
 fn show(take next: Play) {
+  replay.stop()
+  display(next)
+}
+
+// Every change to the walk, or to the step on show, ends here.
+fn display(take next: Play) {
   @play = next
   @notice = none
   @hint = none
@@ -92,6 +98,19 @@ pub fn cut(step: Size) {
   var next = copy @play
   next.cut(step)
   change(next)
+}
+
+pub action replay() {
+  restart if running
+
+  for step in 0..=@play.walk.length() {
+    var next = copy @play
+    next.scrub(step)
+    display(next)
+
+    // The gates need a moment to swing.
+    await sleep(if step == 0 or @level.maze.rings_at(step) { 700ms } else { 260ms })
+  }
 }
 
 // Shows the last step that's on the way to the center, and points the way on from there.

@@ -1,21 +1,55 @@
 // What's beside the board: the story of the step on show, and the buttons.
 import icons { Icon }
+import ./chambers { chambers }
 import ./game
+import ./place { Place }
+import ./progress
 
 pub view Controls() {
-  <p class="story" role="status">{game.status}</p>
+  <p class="story" class.won={game.seen.has_arrived()} role="status">{game.status}</p>
+  if game.play.walk.has_arrived() { <Onward/> } else { <Tools/> }
+}
+
+view Tools() {
   <div class="tools">
     <button disabled={not game.can_undo} on.click={game.undo()}>
       <Icon name={icons.undo_2}/>"Undo"
     </button>
-    <button disabled={not game.play.is_looking_back()} on.click={game.cut(game.play.shown)}>
+    <button disabled={not game.play.is_looking_back()} on.click={cut(game.play.shown)}>
       <Icon name={icons.scissors}/>"Cut here"
     </button>
-    <button disabled={game.play.walk.length() == 0} on.click={game.cut(0)}>
-      <Icon name={icons.rotate_ccw}/>"Start over"
-    </button>
-    <button disabled={game.play.walk.has_arrived()} on.click={game.give_hint()}>
-      <Icon name={icons.lightbulb}/>"Hint"
-    </button>
+    <StartOver/>
+    <button on.click={game.give_hint()}><Icon name={icons.lightbulb}/>"Hint"</button>
   </div>
+}
+
+view Onward() {
+  <div class="tools">
+    <StartOver/>
+    <button on.click={game.replay()}><Icon name={icons.play}/>"Replay"</button>
+    if next_place(game.place) is some(next) {
+      <a class="button primary" href="?maze={next.id()}">
+        "Next maze"<Icon name={icons.arrow_right}/>
+      </a>
+    }
+  </div>
+}
+
+view StartOver() {
+  <button disabled={game.play.walk.length() == 0} on.click={cut(0)}>
+    <Icon name={icons.rotate_ccw}/>"Start over"
+  </button>
+}
+
+// A cut disables the button that made it, which would leave the focus with nowhere to be.
+fn cut(step: Size) {
+  game.cut(step)
+  Window.focus("board")
+}
+
+fn next_place(place: Place) -> Place? {
+  match place {
+    :chamber(number) if number < chambers.size => :chamber(number + 1)
+    else => progress.first_unsolved()
+  }
 }

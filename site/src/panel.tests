@@ -1,5 +1,5 @@
-import test_tabs { css, open_tab }
-import ./helpers { drawn_cord, keys, status }
+import test_tabs { css, open_tab, wait }
+import ./helpers { answers, drawn_cord, keys, status }
 
 with test_tabs
 
@@ -52,4 +52,44 @@ test "the slider keeps the arrow keys while it has the focus" {
   keys(tab, "wne")
   tab.press_in("Step on show", "left")
   expect tab.texts(css("#step")) == ["Step 2"] and tab.count(css(".cord-to-come")) == 1
+}
+
+test "every chamber can be won, and each leads to the next" {
+  set_time_limit(120s)
+  tab = open_tab("/")
+  for i, answer in answers {
+    expect tab.address() == "/?maze={i + 1}" and not tab.is_visible("Next maze")
+    keys(tab, answer)
+    expect status(tab).starts_with("You've reached the center in {answer.size} steps.")
+    if i < 11 { tab.click("Next maze") }
+  }
+
+  expect tab.count(css(".unaided")) == 12
+}
+
+test "the replay walks the cord again, and says what it held open" {
+  tab = open_tab("/?maze=2")
+  keys(tab, answers[1])
+  tab.click("Replay")
+  expect tab.texts(css("#step")) == ["Step 0"]
+  wait(1s)
+  expect tab.texts(css("#step")) == ["Step 2"]
+  wait(5s)
+  expect status(tab) == "You've reached the center in 8 steps. The cord held 1 gate open from afar."
+}
+
+test "a replay stops when the player scrubs, or opens another maze" {
+  tab = open_tab("/?maze=2")
+  keys(tab, "ee")
+  tab.click("1. The Bell")
+  keys(tab, answers[0])
+  tab.click("Replay")
+  tab.type("Step on show", "5")
+  wait(5s)
+  expect tab.texts(css("#step")) == ["Step 5"]
+
+  tab.click("Replay")
+  tab.click("Next maze")
+  wait(800ms)
+  expect tab.texts(css("#step")) == ["Step 2"]
 }

@@ -9,7 +9,7 @@ const one_step = "M5 10.5V10Q5 9 4 9L3 9"
 test "dragging lays the cord, even if the pointer skips rooms, and stops at the center" {
   tab = open_tab("/")
   drag(tab, [(5, 9), (3, 9), (3, 7), (9, 7), (9, 5), (5, 5), (7, 5)])
-  expect status(tab) == "You've reached the center."
+  expect status(tab) == "You've reached the center in 8 steps."
 }
 
 test "dragging the ball backward reels the cord in" {

@@ -36,7 +36,7 @@ pub fn story(walk: Walk) -> Text {
     return "Drag from the ball, tap a room in line with it, or use the arrow keys."
   }
 
-  if walk.has_arrived() { return "You've reached the center." }
+  if walk.has_arrived() { return triumph(walk) }
 
   var sentences = List<Text>()
   jammed = walk.maze.colors().filter(color => jams.jammed_from(walk, color) == step)
@@ -49,6 +49,16 @@ pub fn story(walk: Walk) -> Text {
   }
 
   if sentences.is_empty() { "Step {step}." } else { sentences.join(" ") }
+}
+
+fn triumph(walk: Walk) -> Text {
+  arrival = "You've reached the center in {walk.length().with_noun("step", "steps")}."
+  held = jams.held_gates(walk).size
+  if held == 0 {
+    arrival
+  } else {
+    "{arrival} The cord held {held.with_noun("gate", "gates")} open from afar."
+  }
 }
 
 fn bell_story(walk: Walk) -> Text {
