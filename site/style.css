@@ -41,6 +41,9 @@ h1, h2, h3 { font-family: var(--font-heading); letter-spacing: 0 }
 
 .top h1 { margin: 0 auto 0 0; font-size: 1.3rem; font-weight: 500 }
 
+.settings { display: flex; gap: .25rem }
+.settings [aria-pressed=true]:not(:hover) { background: none }
+
 main {
   display: grid;
   grid-template-columns: minmax(0, max(22rem, min(100dvh - 7rem, 56rem))) minmax(20rem, 26rem);

@@ -1,9 +1,14 @@
+import icons { Icon }
 import ./board { Board }
+import ./cues
 import ./game
 import ./keyboard
 import ./panel { Controls }
 import ./picker { Picker }
+import ./speaker { Speaker, WebSpeaker }
 import ./timeline { Gauges, Timeline }
+
+with Speaker = WebSpeaker {}
 
 view Page() {
   <title>"{game.level.title} · The Cord Jams the Gates"</title>
@@ -11,6 +16,17 @@ view Page() {
     <header class="top">
       <h1>"The Cord Jams the Gates"</h1>
       <Picker/>
+      <div class="settings">
+        <button
+          class="ghost icon"
+          aria-label="Sound"
+          title="Sound"
+          aria-pressed={cues.has_sound}
+          on.click={cues.toggle_sound()}
+        >
+          <Icon name={if cues.has_sound { icons.volume_2 } else { icons.volume_x }}/>
+        </button>
+      </div>
     </header>
     <main>
       <div class="table"><Board key={game.place.id()}/></div>

@@ -1,7 +1,7 @@
 import test_tabs { css, open_tab }
-import ./helpers { keys }
+import ./page_helpers { Silence, keys }
 
-with test_tabs
+with test_tabs, Speaker = Silence {}
 
 test "the arrow keys lay the cord, and the third step swings the gates" {
   tab = open_tab("/")

@@ -27,7 +27,9 @@
 .glow { scale: 0; transition: scale .9s ease-out }
 .won .glow { scale: 1 }
 .won .rays { scale: 1.45; fill: #ee9b0b; animation: turn 24s linear infinite }
-.bell { fill: var(--bell) }
+.bell { fill: var(--bell); transform-origin: 0 -.38px }
+.bell.ringing { animation: ring .9s ease-out }
+.ripple { fill: none; stroke: #fff8dc; stroke-width: .9; opacity: 0; animation: ripple .8s ease-out }
 
 .cord, .cord-shadow, .cord-twist, .cord-shine { fill: none }
 .cord-shadow { stroke: #4a2a12; stroke-width: .26; opacity: .25 }
@@ -53,3 +55,5 @@
 @keyframes beckon { to { translate: 0 -.2px } }
 @keyframes turn { to { rotate: 360deg } }
 @keyframes gleam { from { stroke-dashoffset: -1 } }
+@keyframes ring { 15% { rotate: 30deg } 40% { rotate: -22deg } 65% { rotate: 12deg } 85% { rotate: -5deg } }
+@keyframes ripple { from { scale: .08; opacity: .95 } }

@@ -1,4 +1,5 @@
 // Draws the maze at the step on show.
+import ./cues
 import ./game
 import ./gates { Gates, Sweeps }
 import ./maze { Maze }
@@ -96,7 +97,10 @@ view Center(maze: Maze) {
       }
     </g>
     <circle class="disc" r=".58"/>
-    <path class="bell" d={bell_shape}/>
+    <path class="bell" class.ringing={cues.rings > 0} d={bell_shape} key={cues.rings}/>
+    if cues.rings > 0 {
+      <circle class="ripple" r={F64(maze.size) * 1.4} key={cues.rings}/>
+    }
   </g>
 }
 

@@ -2,6 +2,7 @@
 import router
 import extra/undo { History }
 import ./chambers { Level, chambers }
+import ./cues
 import ./grid { Heading, Spot }
 import ./place { Place }
 import ./play { Play }
@@ -43,7 +44,11 @@ fn open(place: Place, level: Level) {
   @place = place
   @level = level
   @history.clear()
-  show(Play(Walk.along(level.maze, progress.visit(place).route)))
+  cues.reset()
+
+  // This is set first so that showing it makes no sound.
+  @play = Play(Walk.along(level.maze, progress.visit(place).route))
+  show(@play)
 }
 
 // Whatever the player does takes over from a replay.
@@ -54,6 +59,7 @@ fn show(take next: Play) {
 
 // Every change to the walk, or to the step on show, ends here.
 fn display(take next: Play) {
+  cues.play(@seen, next.seen())
   @play = next
   @notice = none
   @hint = none

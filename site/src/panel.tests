@@ -1,7 +1,9 @@
 import test_tabs { css, open_tab, wait }
-import ./helpers { answers, drawn_cord, keys, status }
+import ./helpers { answers }
+import ./page_helpers { Silence, drawn_cord, keys, status }
+import ./speaker { Speaker }
 
-with test_tabs
+with test_tabs, Speaker = Silence {}
 
 test "cutting brings back the maze exactly as it was at that step" {
   tab = open_tab("/")

@@ -1,7 +1,9 @@
 import test_tabs { BrowserTab, css, open_blank_tab, open_tab }
-import ./helpers { answers, drawn_cord, keys, status }
+import ./helpers { answers }
+import ./page_helpers { Silence, drawn_cord, keys, status }
+import ./speaker { Speaker }
 
-with test_tabs
+with test_tabs, Speaker = Silence {}
 
 fn title(tab: BrowserTab) -> Text { tab.texts(css("h2")).join("") }
 

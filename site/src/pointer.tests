@@ -1,7 +1,8 @@
 import test_tabs { css, open_blank_tab, open_tab }
-import ./helpers { drag, drawn_cord, keys, status }
+import ./page_helpers { Silence, drag, drawn_cord, keys, status }
+import ./speaker { Speaker }
 
-with test_tabs
+with test_tabs, Speaker = Silence {}
 
 const three_steps = "M5 10.5V10Q5 9 4 9Q3 9 3 8Q3 7 4 7L5 7"
 const one_step = "M5 10.5V10Q5 9 4 9L3 9"

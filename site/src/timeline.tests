@@ -1,7 +1,8 @@
 import test_tabs { BrowserTab, css, open_tab }
-import ./helpers { keys }
+import ./page_helpers { Silence, keys }
+import ./speaker { Speaker }
 
-with test_tabs
+with test_tabs, Speaker = Silence {}
 
 fn gauges(tab: BrowserTab) -> List<Text> { tab.texts(css("#step, #cord-left, #next-bell")) }
 
