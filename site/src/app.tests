@@ -11,3 +11,13 @@ test "the arrow keys lay the cord, and the third step swings the gates" {
   keys(tab, "e")
   expect tab.attribute(css(".gate.gold .leaf"), "style") == "rotate: 90deg;"
 }
+
+test "wedging one gate locks the one that's linked to it, and ties them with a line" {
+  tab = open_tab("/?maze=2")
+  keys(tab, "e")
+  expect tab.count(css(".lock")) == 0 and tab.count(css(".link")) == 0
+  keys(tab, "e")
+  expect tab.count(css(".lock")) == 2
+  expect tab.attribute(css(".wedge > g"), "transform") == "translate(8 9)"
+  expect tab.attribute(css(".link"), "d") == "M8 8q-2.8 -1.2 -4 -4"
+}

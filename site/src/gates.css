@@ -14,14 +14,18 @@
 .hinge { fill: var(--paint); stroke: #2b1a16; stroke-width: .07; transition: fill .2s }
 .sign { fill: #2b1a16 }
 .jammed .hinge { fill: #2b1a16; stroke: var(--paint) }
-.lock { fill: var(--bright); fill-rule: evenodd; stroke: var(--bright); stroke-width: .05 }
+.lock { fill: var(--bright) }
+.shackle { fill: none; stroke: var(--bright); stroke-width: .055 }
 .straining .timber { animation: strain .45s }
 
-.link { fill: none; stroke: var(--paint); stroke-width: .08; stroke-dasharray: 1; animation: reach .5s ease-out }
+.link { fill: none; stroke: var(--paint); stroke-width: .06; opacity: .6; stroke-dasharray: 1; animation: reach 1.6s ease-out }
 .knot { animation: pop .35s cubic-bezier(.3, 1.8, .5, 1) }
 .knot circle { fill: var(--paint); stroke: #2b1a16; stroke-width: .05 }
 .knot path { fill: #2b1a16 }
 
 @keyframes strain { 15%, 55% { rotate: 6deg } 35%, 75% { rotate: -4deg } }
-@keyframes reach { from { stroke-dashoffset: 1; stroke-width: .25 } }
+@keyframes reach {
+  from { stroke-dashoffset: 1; stroke-width: .2; opacity: 1 }
+  30% { stroke-dashoffset: 0; stroke-width: .2; opacity: 1 }
+}
 @keyframes pop { from { scale: 0 } }

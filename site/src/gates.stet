@@ -1,4 +1,5 @@
 // Draws the gates as they stand at the end of a walk.
+import ./jams
 import ./maze { Color, Gate }
 import ./shapes
 import ./walk { Walk }
@@ -38,8 +39,8 @@ pub view Sweeps(walk: Walk) {
 }
 
 pub view Gates(walk: Walk) {
-  for i, gate in walk.maze.gates key i {
-    if walk.is_wedged(gate) { <Wedge walk={walk} gate={gate}/> }
+  for color in walk.maze.colors() {
+    if jams.first_wedge(walk, color) is some(gate) { <Wedge walk={walk} gate={gate}/> }
   }
   for i, gate in walk.maze.gates key i {
     is_jammed = walk.is_jammed(gate.color)
@@ -57,7 +58,8 @@ pub view Gates(walk: Walk) {
       </g>
       <circle class="hinge" r=".37"/>
       if is_jammed {
-        <path class="lock" d="M-.16-.03h.32v.22h-.32zM-.09-.03v-.08a.09.09 0 0 1 .18 0v.08"/>
+        <rect class="lock" x="-.18" y="-.04" width=".36" height=".24" rx=".04"/>
+        <path class="shackle" d="M-.1-.04v-.08a.1.1 0 0 1 .2 0v.08"/>
       } else {
         <path class="sign" d={emblem(gate.color)} transform="scale(.27)"/>
       }
@@ -65,14 +67,12 @@ pub view Gates(walk: Walk) {
   }
 }
 
-// A knot where the cord is in this gate's way, and a line to each gate that sticks with it.
+// A knot where the cord wedged a gate, and a line from it to each gate that sticks with it.
 view Wedge(walk: Walk, gate: Gate) {
   doorway = gate.doorway(walk.moves(gate.color) + 1)
 
   <g class="wedge {gate.color.name}">
-    for i, other in walk.maze.gates
-        if other.color == gate.color and not walk.is_wedged(other)
-        key i {
+    for i, other in walk.maze.gates if other.color == gate.color and other != gate key i {
       <path class="link" d={shapes.link(gate.post, other.post)} pathLength="1"/>
     }
     <g transform="translate({doorway.x} {doorway.y})">

@@ -18,6 +18,17 @@ pub fn moved_at(walk: Walk, step: Int, color: Color) -> Bool {
   walk.moves_at(step, color) != walk.moves_at(step - 1, color)
 }
 
+// The gate that the cord wedged first, which is what jammed this color.
+pub fn first_wedge(walk: Walk, color: Color) -> Gate? {
+  for doorway in walk.cord {
+    for gate in walk.maze.gates {
+      if gate.color == color and gate.doorway(walk.moves(color) + 1) == doorway { return gate }
+    }
+  }
+
+  none
+}
+
 // A gate that the walk passed while it would have been shut, had a linked gate not been jammed.
 pub data HeldGate { gate: Gate, wedge: Gate, step: Int }
 
@@ -26,11 +37,8 @@ pub fn held_gates(walk: Walk) -> List<HeldGate> {
   for i, doorway in walk.cord {
     bells = i / walk.maze.steps_per_bell
     gate = walk.maze.gates.first_where(gate => gate.doorway(bells) == doorway) else continue
-    before = walk.up_to(i)
-    wedge = walk.maze.gates.first_where(
-      it => it != gate and it.color == gate.color and before.is_wedged(it)
-    ) else continue
-    held.push(HeldGate { gate, wedge, step: i + 1 })
+    wedge = first_wedge(walk, gate.color) else continue
+    if wedge != gate { held.push(HeldGate { gate, wedge, step: i + 1 }) }
   }
 
   held

@@ -1,7 +1,7 @@
 // The rules of a walk: where the cord may go, and when the bell rings.
 import ./bell { Moves, would_close_on }
 import ./grid { Heading, Spot }
-import ./maze { Color, Gate, Maze }
+import ./maze { Color, Maze }
 
 // One step, and how things stand after it and after any bell that it rang.
 pub type Step { pub readonly heading: Heading, pub readonly room: Spot, moves: Moves }
@@ -77,9 +77,6 @@ fn Walk.all_moves_at(self, step: Int) -> Moves {
 }
 
 pub fn Walk.moves(self, color: Color) -> Size { @moves_at(@steps.size, color) }
-
-// Whether the cord lies in the doorway that this gate would shut next.
-pub fn Walk.is_wedged(self, gate: Gate) -> Bool { @cord.has(gate.doorway(@moves(gate.color) + 1)) }
 
 // Whether the gates of this color would stay still if the bell rang now.
 pub fn Walk.is_jammed(self, color: Color) -> Bool {

@@ -48,7 +48,13 @@ pub fn story(walk: Walk) -> Text {
     sentences.push("There's no way on from here.")
   }
 
-  if sentences.is_empty() { "Step {step}." } else { sentences.join(" ") }
+  if sentences.is_empty() { outlook(walk) } else { sentences.join(" ") }
+}
+
+fn outlook(walk: Walk) -> Text {
+  free = walk.maze.colors().filter(color => not walk.is_jammed(color))
+  if free.is_empty() { return "Every gate is jammed where it stands." }
+  "As the cord lies, the next bell will swing {names(free)}."
 }
 
 fn triumph(walk: Walk) -> Text {

@@ -2,7 +2,9 @@ import ./helpers { courtyard, route }
 
 fn told(letters: Str) -> Text { story(Walk.along(courtyard(), route(letters))) }
 
-expect told("ww") == "Step 2."
+expect told("ww") == "As the cord lies, the next bell will swing gold and jade."
+expect told("neen") == "As the cord lies, the next bell will swing jade."
+expect told("neennwn") == "Every gate is jammed where it stands."
 expect told("wwn") == "The bell rings, and every gate swings."
 expect told("nee") == "The bell rings, and every gate swings but gold. The cord has jammed gold."
 expect told("neennwnww") == "The bell rings, and every gate sticks."
