@@ -53,6 +53,9 @@ main {
   padding: 1.25rem 1.5rem;
 }
 
+main[inert] { opacity: .15; filter: blur(6px) }
+.building { position: fixed; inset: 45% 0 auto; text-align: center; font: italic 1.6rem var(--font-heading) }
+
 .table { position: relative; border-radius: 2%; box-shadow: 0 1.5rem 4rem #000a }
 
 aside { display: grid; gap: 1.1rem }

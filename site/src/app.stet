@@ -28,8 +28,8 @@ view Page() {
         </button>
       </div>
     </header>
-    <main>
-      <div class="table"><Board key={game.place.id()}/></div>
+    <main inert={game.is_building}>
+      <div class="table"><Board key={game.number}/></div>
       <aside>
         <h2>{game.level.title}</h2>
         <p class="lesson">{game.level.lesson}</p>
@@ -38,5 +38,6 @@ view Page() {
         <Controls/>
       </aside>
     </main>
+    if game.is_building { <p class="building" role="status">"Building the maze…"</p> }
   </div>
 }

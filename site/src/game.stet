@@ -4,14 +4,14 @@ import extra/undo { History }
 import ./chambers { Level, chambers }
 import ./cues
 import ./grid { Heading, Spot }
-import ./place { Place }
+import ./levels { Number }
 import ./play { Play }
 import ./progress
 import ./solver
 import ./walk { Walk }
 import ./words
 
-pub var place = Place.chamber(1)
+pub var number: Number = 1
 pub var level: Level = chambers[0]
 pub var play = Play(Walk(chambers[0].maze))
 
@@ -25,29 +25,39 @@ pub live seen = @play.seen()
 pub live status = @notice else words.story(@seen)
 pub live can_undo = @history.can_undo()
 
-live requested = Place.parse(router.query("maze") else "")
+live requested = levels.parse(router.query("maze") else "")
+
+// The maze that's open stays on the board until the one that was asked for has been built.
+pub live is_building =
+  @requested is some(wanted) and wanted != @number and not levels.is_chamber(wanted)
 
 task follow_address {
   restart on @requested
 
   wanted = @requested else {
-    router.replace("?maze={(progress.first_unsolved() else Place.chamber(1)).id()}")
+    router.replace("?maze={progress.first_unsolved(1)}")
     return
   }
 
-  match wanted {
-    :chamber(number) => open(wanted, chambers[number - 1])
+  if not levels.is_chamber(wanted) and wanted == @number { return }
+
+  var tries = 0
+  loop {
+    // Each try keeps the browser busy for a moment, so let it draw in between.
+    if @is_building { await sleep(20ms) }
+    if levels.try_level(wanted, tries) is some(level) { return open(wanted, level) }
+    tries += 1
   }
 }
 
-fn open(place: Place, level: Level) {
-  @place = place
+fn open(number: Number, level: Level) {
+  @number = number
   @level = level
   @history.clear()
   cues.reset()
 
   // This is set first so that showing it makes no sound.
-  @play = Play(Walk.along(level.maze, progress.visit(place).route))
+  @play = Play(Walk.along(level.maze, progress.visit(number).route))
   show(@play)
 }
 
@@ -69,7 +79,7 @@ fn display(take next: Play) {
 fn change(take next: Play) {
   if next.walk.cord != @play.walk.cord {
     @history.record(@play)
-    progress.keep_walk(@place, next.walk)
+    progress.keep_walk(@number, next.walk)
   }
 
   show(next)
@@ -78,7 +88,7 @@ fn change(take next: Play) {
 pub fn undo() {
   var earlier = copy @play
   if not @history.undo(edit earlier) { return }
-  progress.keep_walk(@place, earlier.walk)
+  progress.keep_walk(@number, earlier.walk)
   show(earlier)
 }
 
@@ -122,7 +132,7 @@ pub action replay() {
 // Shows the last step that's on the way to the center, and points the way on from there.
 pub fn give_hint() {
   found = solver.hint(@play.walk) else return
-  progress.keep_hint(@place)
+  progress.keep_hint(@number)
   scrub(found.step)
   @hint = found.heading
   @notice = words.advice(found, @play.walk)

@@ -38,3 +38,5 @@ pub const answers: List<Text> = [
   "neesennnwnnnwwwsswsee", "wnnesennesennwwnwwsse", "nennneennwwwwswswssseenen",
   "wwneenwwwwnnenwnnneeseseessw", "enwwwnnwnenenesenesesswww", "eeeennnwsswwwwnnnwnnnnesenessssswn",
 ]
+
+pub const thirteenth_answer = "wwwnenenwwnenneesessw"

@@ -21,6 +21,8 @@ pub const commands: List<Command<Key>> = [
 var listener = shortcuts.Listener()
 
 pub fn press(event: KeyEvent) {
+  if game.is_building { return }
+
   key = @listener.press(event, commands) else return
   match key {
     :go(heading) => game.move(heading)

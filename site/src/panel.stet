@@ -1,9 +1,7 @@
 // What's beside the board: the story of the step on show, and the buttons.
 import icons { Icon }
-import ./chambers { chambers }
 import ./game
-import ./place { Place }
-import ./progress
+import ./levels { Number }
 
 pub view Controls() {
   <p class="story" class.won={game.seen.has_arrived()} role="status">{game.status}</p>
@@ -27,8 +25,8 @@ view Onward() {
   <div class="tools">
     <StartOver/>
     <button on.click={game.replay()}><Icon name={icons.play}/>"Replay"</button>
-    if next_place(game.place) is some(next) {
-      <a class="button primary" href="?maze={next.id()}">
+    if Number.of(game.number + 1) is some(next) {
+      <a class="button primary" href="?maze={next}">
         "Next maze"<Icon name={icons.arrow_right}/>
       </a>
     }
@@ -45,11 +43,4 @@ view StartOver() {
 fn cut(step: Size) {
   game.cut(step)
   Window.focus("board")
-}
-
-fn next_place(place: Place) -> Place? {
-  match place {
-    :chamber(number) if number < chambers.size => :chamber(number + 1)
-    else => progress.first_unsolved()
-  }
 }

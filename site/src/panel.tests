@@ -63,10 +63,10 @@ test "every chamber can be won, and each leads to the next" {
     expect tab.address() == "/?maze={i + 1}" and not tab.is_visible("Next maze")
     keys(tab, answer)
     expect status(tab).starts_with("You've reached the center in {answer.size} steps.")
-    if i < 11 { tab.click("Next maze") }
+    tab.click("Next maze")
   }
 
-  expect tab.count(css(".unaided")) == 12
+  expect tab.count(css(".unaided")) == 12 and tab.address() == "/?maze=13"
 }
 
 test "the replay walks the cord again, and says what it held open" {

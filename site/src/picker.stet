@@ -1,26 +1,36 @@
 // The row of chambers, which also shows the ones that have been solved.
+import icons { Icon }
 import ./chambers { chambers }
 import ./game
-import ./place { Place }
+import ./levels
 import ./progress { Visit }
 
 pub view Picker() {
   <nav aria-label="Mazes">
     for i, chamber in chambers key i {
-      place = Place.chamber(i + 1)
-      visit = progress.visit(place)
+      number = i + 1
+      visit = progress.visit(number)
       <a
-        href="?maze={place.id()}"
+        href="?maze={number}"
         class="medal"
         class.solved={visit.is_solved}
         class.unaided={visit.is_solved and not visit.had_hint}
         title="{chamber.title}{standing(visit)}"
-        aria-label="{i + 1}. {chamber.title}{standing(visit)}"
-        aria-current={if place == game.place { "page" }}
+        aria-label="{number}. {chamber.title}{standing(visit)}"
+        aria-current={if number == game.number { "page" }}
       >
-        {i + 1}
+        {number}
       </a>
     }
+    <a
+      href="?maze={progress.first_unsolved(chambers.size + 1)}"
+      class="medal"
+      title="Uncharted mazes"
+      aria-label="Uncharted mazes"
+      aria-current={if not levels.is_chamber(game.number) { "page" }}
+    >
+      <Icon name={icons.infinity}/>
+    </a>
   </nav>
 }
 

@@ -1,5 +1,5 @@
-import test_tabs { BrowserTab, css, open_blank_tab, open_tab }
-import ./helpers { answers }
+import test_tabs { BrowserTab, becomes_true, css, open_blank_tab, open_tab, wait }
+import ./helpers { answers, thirteenth_answer }
 import ./page_helpers { Silence, drawn_cord, keys, status }
 import ./speaker { Speaker }
 
@@ -39,7 +39,7 @@ test "a chamber stays solved, and the page opens at the first that isn't" {
 }
 
 test "an address that names no maze opens the first" {
-  tab = open_tab("/?maze=99")
+  tab = open_tab("/?maze=0")
   expect title(tab) == "The Bell" and tab.address() == "/?maze=1"
 }
 
@@ -63,4 +63,32 @@ test "the game goes on when nothing can be saved" {
   tab.set_storage_full(true)
   keys(tab, answers[0])
   expect status(tab).starts_with("You've reached the center")
+}
+
+test "an uncharted maze is built, can be won by its hints, and leads to another" {
+  set_time_limit(120s)
+  tab = open_tab("/")
+  tab.click("Uncharted mazes")
+  expect becomes_true(10s, () => title(tab) == "Uncharted Maze 13")
+  for _ in 0..thirteenth_answer.size {
+    tab.click("Hint")
+    tab.press(status(tab).cut_last(' ').1?.strip_suffix(".") else "")
+  }
+
+  expect status(tab).ends_with("open from afar.")
+  tab.click("Start over")
+  keys(tab, thirteenth_answer)
+  expect tab.is_visible("Next maze")
+  expect tab.attribute("Uncharted mazes", "href") == "?maze=14"
+}
+
+test "nothing is played while a maze is being built, and leaving stops the building" {
+  tab = open_tab("/?maze=2")
+  tab.click("Uncharted mazes")
+  expect tab.is_visible("Building the maze…")
+  keys(tab, "e")
+  tab.back()
+  wait(10s)
+  expect title(tab) == "The Wedge" and tab.texts(css("#step")) == ["Step 0"]
+  expect not tab.is_visible("Building the maze…")
 }

@@ -12,6 +12,13 @@ var drag: Drag? = none
 
 pub live is_dragging = @drag is not none
 
+// The board is replaced with the maze, so the end of a drag on the old one may never be heard.
+task drop_with_maze {
+  restart on game.number
+
+  @drag = none
+}
+
 fn room_under(event: PointerEvent) -> Spot {
   shapes.room_at(game.level.maze, event.x / event.width, event.y / event.height)
 }

@@ -66,3 +66,13 @@ test "a touch that's interrupted keeps its cord, and the next one goes on" {
   tab.finger_up()
   expect drawn_cord(tab) == three_steps
 }
+
+test "a drag doesn't carry over into another maze" {
+  tab = open_tab("/?maze=2")
+  tab.click("1. The Bell")
+  tab.point_at(css("#board"), 5.0, 9.0)
+  tab.pointer_down()
+  tab.back()
+  tab.point_at(css("#board"), 7.0, 9.0)
+  expect drawn_cord(tab) == "M5 10.5V10L5 9"
+}

@@ -1,9 +1,8 @@
 // What the browser remembers of each maze.
 import json { Json }
 import storage
-import ./chambers { chambers }
 import ./grid { Heading }
-import ./place { Place }
+import ./levels { Number }
 import ./walk { Walk }
 
 // Only the route is kept. It's walked again when it's loaded, so no save can break a rule.
@@ -15,26 +14,25 @@ Progress is Json
 
 live saved = storage.slot("cord-and-gates", Progress {})
 
-pub fn visit(place: Place) -> Visit { @saved.value.visits.get(place.id()) else Visit {} }
+pub fn visit(number: Number) -> Visit { @saved.value.visits.get("{number}") else Visit {} }
 
-pub fn first_unsolved() -> Place? {
-  for number in 1..=chambers.size {
-    if not visit(:chamber(number)).is_solved { return :chamber(number) }
-  }
-
-  none
+// The first maze from this number on that hasn't been solved.
+pub fn first_unsolved(from: Int) -> Number {
+  var number = Number.of(from) else return 1
+  while visit(number).is_solved { number = Number.of(number + 1) else return 1 }
+  number
 }
 
-pub fn keep_walk(place: Place, walk: Walk) {
+pub fn keep_walk(number: Number, walk: Walk) {
   @saved.change(progress => {
-    edit kept = progress.visits.get_or_insert(place.id(), Visit {})
+    edit kept = progress.visits.get_or_insert("{number}", Visit {})
     kept.route = walk.route()
     kept.is_solved = kept.is_solved or walk.has_arrived()
   })
 }
 
 // A hint counts only until the maze has been solved.
-pub fn keep_hint(place: Place) {
-  if visit(place).is_solved { return }
-  @saved.change(progress => progress.visits.get_or_insert(place.id(), Visit {}).had_hint = true)
+pub fn keep_hint(number: Number) {
+  if visit(number).is_solved { return }
+  @saved.change(progress => progress.visits.get_or_insert("{number}", Visit {}).had_hint = true)
 }
