@@ -3,6 +3,7 @@ import ./board { Board }
 import ./cues
 import ./game
 import ./keyboard
+import ./masonry { Paints }
 import ./panel { Controls }
 import ./picker { Picker }
 import ./speaker { Speaker, WebSpeaker }
@@ -13,6 +14,7 @@ with Speaker = WebSpeaker {}
 view Page() {
   <title>"{game.level.title} · The Cord Jams the Gates"</title>
   <div class="page dark" on.keydown={keyboard.press(event)}>
+    <Paints/>
     <header class="top">
       <h1>"The Cord Jams the Gates"</h1>
       <Picker/>

@@ -1,4 +1,5 @@
 // The geometry of the board. Its SVG uses the plan's own coordinates, so a room is 2 wide.
+import math { tau }
 import ./grid { Spot }
 import ./maze { Gate, Maze }
 import ./walk { Walk }
@@ -51,6 +52,14 @@ pub fn cord(walk: Walk) -> Text {
 pub fn on_cord(walk: Walk, step: Int) -> (F64, F64) {
   (way_in, room, way_out) = (walk.cord[step - 1], walk.room_at(step), walk.cord[step])
   (F64(way_in.x + 2 * room.x + way_out.x) / 4.0, F64(way_in.y + 2 * room.y + way_out.y) / 4.0)
+}
+
+// One of `parts` equal arcs round the ball, counted clockwise from the top.
+pub fn ring_part(index: Int, parts: Int) -> Text {
+  (radius, gap) = (0.66, 0.22)
+  from = tau * F64(index) / F64(parts) + gap
+  to = tau * F64(index + 1) / F64(parts) - gap
+  "M{radius * from.sin()} {-radius * from.cos()}A{radius} {radius} 0 0 1 {radius * to.sin()} {-radius * to.cos()}"
 }
 
 // How far clockwise of north the gate points. A wheel's angle keeps growing, so that it's always
