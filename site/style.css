@@ -24,7 +24,7 @@ h1, h2, h3 { font-family: var(--font-heading); letter-spacing: 0 }
 .page {
   min-height: 100dvh;
   display: grid;
-  grid-template-rows: auto 1fr;
+  grid-template: auto 1fr / minmax(0, 1fr);
   background: radial-gradient(ellipse at 38% 55%, #38231b, var(--night) 70%);
   color: var(--parchment);
   outline: none;
@@ -56,12 +56,26 @@ main {
 main[inert] { opacity: .15; filter: blur(6px) }
 .building { position: fixed; inset: 45% 0 auto; text-align: center; font: italic 1.6rem var(--font-heading) }
 
-.table { position: relative; border-radius: 2%; box-shadow: 0 1.5rem 4rem #000a }
+.table { border-radius: 2%; box-shadow: 0 1.5rem 4rem #000a }
 
 aside { display: grid; gap: 1.1rem }
 aside h2 { font-size: 2.1rem; font-weight: 500; line-height: 1.1 }
-aside h2, .lesson { margin: 0 }
-.lesson { color: var(--faint); font-size: 1rem; line-height: 1.5 }
+aside h2 { margin: 0 }
+aside .lesson { margin: .6rem 0 0; color: var(--faint); font-size: 1rem; line-height: 1.5 }
+
+dl.keys { display: grid; grid-template-columns: repeat(auto-fill, minmax(13rem, 1fr)); gap: 0 2rem }
+
+/* On a narrow screen the title goes above the board, and the rest of the panel below it. */
+@media (max-width: 42rem), (max-width: 56rem) and (orientation: portrait) {
+  .top { gap: .25rem; padding: .4rem .75rem 0 }
+  .top h1 { font-size: 1.1rem }
+  main { grid-template-columns: minmax(0, 38rem); align-content: start; gap: .75rem; padding: .75rem }
+  aside { display: contents }
+  aside hgroup { order: -1 }
+  aside h2 { font-size: 1.5rem }
+  aside .lesson { margin-top: .2rem; font-size: .875rem; line-height: 1.35 }
+  aside .timeline { order: 1 }
+}
 
 @media (prefers-reduced-motion: reduce) {
   *, *::before, *::after { animation-duration: 0s !important; transition-duration: 0s !important }

@@ -2,6 +2,7 @@ import icons { Icon }
 import ./board { Board }
 import ./cues
 import ./game
+import ./help { Help }
 import ./keyboard
 import ./masonry { Paints }
 import ./panel { Controls }
@@ -12,6 +13,8 @@ import ./timeline { Gauges, Timeline }
 with Speaker = WebSpeaker {}
 
 view Page() {
+  var shows_help = false
+
   <title>"{game.level.title} · The Cord Jams the Gates"</title>
   <div class="page dark" on.keydown={keyboard.press(event)}>
     <Paints/>
@@ -28,18 +31,29 @@ view Page() {
         >
           <Icon name={if cues.has_sound { icons.volume_2 } else { icons.volume_x }}/>
         </button>
+        <button
+          class="ghost icon"
+          aria-label="How to play"
+          title="How to play"
+          on.click={@shows_help = true}
+        >
+          <Icon name={icons.circle_question_mark}/>
+        </button>
       </div>
     </header>
     <main inert={game.is_building}>
       <div class="table"><Board key={game.number}/></div>
       <aside>
-        <h2>{game.level.title}</h2>
-        <p class="lesson">{game.level.lesson}</p>
+        <hgroup>
+          <h2>{game.level.title}</h2>
+          <p class="lesson">{game.level.lesson}</p>
+        </hgroup>
         <Gauges walk={game.seen}/>
         <Timeline/>
         <Controls/>
       </aside>
     </main>
     if game.is_building { <p class="building" role="status">"Building the maze…"</p> }
+    if @shows_help { <Help on.close={@shows_help = false}/> }
   </div>
 }

@@ -21,3 +21,27 @@ test "wedging one gate locks the one that's linked to it, and ties them with a l
   expect tab.attribute(css(".wedge > g"), "transform") == "translate(8 9)"
   expect tab.attribute(css(".link"), "d") == "M8 8q-2.8 -1.2 -4 -4"
 }
+
+test "the help's pictures show what they say, and keys don't play behind it" {
+  tab = open_tab("/")
+  tab.click("How to play")
+  expect tab.count(css("figure .cord")) == 3
+  expect tab.count(css("figure .lock")) == 2 and tab.count(css("figure:last-child .lock")) == 2
+  keys(tab, "w")
+  tab.click("Play")
+  expect tab.texts(css("#step")) == ["Step 0"]
+  keys(tab, "w")
+  expect tab.texts(css("#step")) == ["Step 1"]
+}
+
+test "the page fits a phone" {
+  tab = open_tab("/?maze=12")
+  tab.resize(340, 700)
+  keys(tab, "eeee")
+  expect not tab.overflows_horizontally(css("html"))
+}
+
+test "no run of clicks and keys breaks the page" {
+  set_time_limit(120s)
+  open_tab("/?maze=4").run_random_steps(60)
+}

@@ -1,7 +1,13 @@
-/* This keeps room for two lines, so that the buttons don't jump as the story changes. */
-.story { min-height: 2.9em; margin: 0; font: italic 1.1rem/1.4 var(--font-heading) }
+/* This keeps room for three lines, so that the panel doesn't jump as the story changes. */
+.story { display: grid; align-items: center; min-height: 4.2em; margin: -.5rem 0; font: italic 1.1rem/1.4 var(--font-heading) }
 
 .story.won { color: var(--bell) }
 
 .tools { display: grid; grid-auto-flow: column; gap: .5rem }
 .tools > * { height: 2.6rem; padding-inline: .6rem }
+
+@media (max-width: 42rem), (max-width: 56rem) and (orientation: portrait) {
+  .story { margin: -.75rem 0; font-size: 1rem }
+  .tools { gap: .35rem }
+  .tools > * { gap: .25rem; padding-inline: .25rem; font-size: .8125rem }
+}

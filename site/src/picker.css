@@ -19,3 +19,9 @@ nav { display: flex; align-items: center; gap: .4rem }
 .medal[aria-current] { box-shadow: 0 0 0 2px var(--night), 0 0 0 4px var(--cord); color: var(--parchment) }
 .medal.solved { border-color: #b4552d; background: #a04622; color: #fff }
 .medal.unaided { border-color: var(--bell); background: var(--bell); color: var(--night) }
+
+@media (max-width: 42rem), (max-width: 56rem) and (orientation: portrait) {
+  nav { order: 1; width: 100%; justify-content: space-between; gap: 2px; padding: .2rem 0 .6rem }
+  .medal { flex: 0 1 2rem; min-width: 0; height: auto; aspect-ratio: 1; font-size: .75rem }
+  .medal[aria-current] { box-shadow: 0 0 0 2px var(--cord) }
+}

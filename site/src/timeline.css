@@ -83,3 +83,9 @@
 .lane .mark.stuck { background: var(--paint); color: var(--night) }
 .stuck :global(svg) { width: .72rem; height: .72rem }
 .now { height: 110%; border-left: 1px solid #f3e6cb66 }
+
+@media (max-width: 42rem), (max-width: 56rem) and (orientation: portrait) {
+  .gauges { justify-content: space-between; gap: 1rem }
+  .gauges div { display: flex; align-items: baseline; gap: .5rem }
+  .gauges b { font-size: 1.4rem }
+}
