@@ -170,3 +170,12 @@ pub proof fn same_way_same_maze(a: Walk, b: Walk, step: Size) {
 
   if step > 0 { same_way_same_maze(a, b, step - 1) }
 }
+
+// Once a color is jammed, it stays just as it is for the rest of the walk.
+pub proof fn a_jam_lasts(walk: Walk, color: Color, from: Size, to: Size) {
+  require from <= to <= walk.steps.size
+  require would_close_on(walk.cord[..from], walk.maze.gates, color, walk.moves_at(from, color))
+  claim walk.moves_at(to, color) == walk.moves_at(from, color)
+
+  if to > from { a_jam_lasts(walk, color, from, to - 1) }
+}
