@@ -122,18 +122,18 @@ pub const chambers: List<Level> = [
     maze: drawn(3, 21, """
       +-+-+-+-+-+-+-+
       |             |
-      + +-+ A + +#g +
-      |   | # | . . |
-      + +-+ +-+-g#+ +
-      | |   |   | | |
-      + + +-+ +-+ + +
-      | |   # |     |
-      + + +.g-+ +-+ +
-      | | |     |   |
-      + +-+ + + +-+ +
-      |   | |     | |
-      + + +-+ A + + +
-      | |   |@# |   |
+      + +-+-+ A +-+ +
+      | |   | #   | |
+      +-+ +-+ + + +-+
+      |   |   | |   |
+      +-+ + +-+-+-+ +
+      |   |   |   | |
+      + +-+-g#+-g#+ +
+      |     .   .   |
+      + + +-+#A + + +
+      |     |   | | |
+      + g.+ +-+ +-+ +
+      | #    @|     |
       +-+-+-+-+-+-+-+
       """),
   },

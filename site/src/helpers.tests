@@ -35,7 +35,7 @@ pub fn courtyard(cord_length: Size = 14) -> Maze {
 // The way through each chamber, as a separate solver found it.
 pub const answers: List<Text> = [
   "wneeenww", "eenwnnws", "eennwnwwwsee", "eennnwsswwswnnee", "wneeeennwnnnwwswses", "nenenwnwwses",
-  "neesennnwnnnwwwsswsee", "wnnesennesennwwnwwsse", "nennneennwwwwswswssseenen",
+  "wwnneeeeennwnwnwsswse", "wnnesennesennwwnwwsse", "nennneennwwwwswswssseenen",
   "wwneenwwwwnnenwnnneeseseessw", "enwwwnnwnenenesenesesswww", "eeeennnwsswwwwnnnwnnnnesenessssswn",
 ]
 
