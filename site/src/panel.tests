@@ -95,3 +95,14 @@ test "a replay stops when the player scrubs, or opens another maze" {
   wait(800ms)
   expect tab.texts(css("#step")) == ["Step 2"]
 }
+
+test "a cut by key keeps the steps before it, and an Undo outlasts a reload" {
+  tab = open_tab("/")
+  keys(tab, "wnee")
+  tab.press(",")
+  tab.press("x")
+  expect tab.texts(css("#step")) == ["Step 3"] and tab.is_disabled("Cut here")
+  tab.press("z")
+  tab.reload()
+  expect tab.texts(css("#step")) == ["Step 4"]
+}

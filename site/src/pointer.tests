@@ -76,3 +76,29 @@ test "a drag doesn't carry over into another maze" {
   tab.point_at(css("#board"), 7.0, 9.0)
   expect drawn_cord(tab) == "M5 10.5V10L5 9"
 }
+
+test "a drag that overshoots the center is still a win" {
+  tab = open_tab("/")
+  keys(tab, "wneeen")
+  drag(tab, [(9, 5), (1, 5)])
+  expect status(tab) == "You've reached the center in 8 steps."
+}
+
+test "the right button draws nothing" {
+  tab = open_tab("/")
+  keys(tab, "wneeenw")
+  tab.right_click(css("#board"))
+  expect tab.texts(css("#step")) == ["Step 7"]
+}
+
+test "with two fingers down, only the later one draws" {
+  tab = open_blank_tab()
+  tab.add_touch_screen()
+  tab.visit("/")
+  tab.finger_down(css("#board"), 1.0, 1.0)
+  tab.finger_down(css("#board"), 5.0, 9.0, finger: 2)
+  tab.finger_move(css("#board"), 1.0, 3.0)
+  tab.finger_up()
+  tab.finger_move(css("#board"), 3.0, 9.0, finger: 2)
+  expect drawn_cord(tab) == one_step
+}

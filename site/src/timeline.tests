@@ -17,6 +17,7 @@ test "the gauges count the cord and the steps to the bell" {
   keys(tab, "e")
   expect gauges(tab) == ["5 of 8", "3 steps", "Step 3"]
   expect tab.count(css(".count.lit")) == 3
+  expect tab.count(css(".chime")) == 2 and tab.count(css(".chime.rung")) == 1
 }
 
 test "the lanes show which color swung and which stuck at each bell" {
