@@ -1,4 +1,5 @@
 import icons { Icon }
+import widgets/tooltips
 import ./board { Board }
 import ./cues
 import ./game
@@ -25,7 +26,7 @@ view Page() {
         <button
           class="ghost icon"
           aria-label="Sound"
-          title="Sound"
+          data-tip="Sound"
           aria-pressed={cues.has_sound}
           on.click={cues.toggle_sound()}
         >
@@ -34,7 +35,7 @@ view Page() {
         <button
           class="ghost icon"
           aria-label="How to play"
-          title="How to play"
+          data-tip="How to play"
           on.click={@shows_help = true}
         >
           <Icon name={icons.circle_question_mark}/>
@@ -54,6 +55,7 @@ view Page() {
       </aside>
     </main>
     if game.is_building { <p class="building" role="status">"Building the maze…"</p> }
+    <tooltips.Tooltips/>
     if @shows_help { <Help on.close={@shows_help = false}/> }
   </div>
 }

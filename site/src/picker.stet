@@ -15,7 +15,7 @@ pub view Picker() {
         class="medal"
         class.solved={visit.is_solved}
         class.unaided={visit.is_solved and not visit.had_hint}
-        title="{chamber.title}{standing(visit)}"
+        data-tip="{chamber.title}{standing(visit)}"
         aria-label="{number}. {chamber.title}{standing(visit)}"
         aria-current={if number == game.number { "page" }}
       >
@@ -25,7 +25,7 @@ pub view Picker() {
     <a
       href="?maze={progress.first_unsolved(chambers.size + 1)}"
       class="medal"
-      title="Uncharted mazes"
+      data-tip="Uncharted mazes"
       aria-label="Uncharted mazes"
       aria-current={if not levels.is_chamber(game.number) { "page" }}
     >

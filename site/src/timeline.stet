@@ -83,7 +83,7 @@ view Lane(walk: Walk, shown: Int, color: Color) {
         class.stuck={not has_moved}
         class.to-come={step > shown}
         style.left="{percent(walk, step)}%"
-        title="Step {step}: {if has_moved { "swung" } else { "stuck" }}"
+        data-tip="Step {step}: {if has_moved { "swung" } else { "stuck" }}"
       >
         <Icon name={if has_moved { icons.rotate_cw } else { icons.lock }}/>
       </span>

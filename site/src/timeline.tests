@@ -24,7 +24,7 @@ test "the lanes show which color swung and which stuck at each bell" {
   tab = open_tab("/")
   keys(tab, "wneeenw")
   expect tab.count(css(".lane.gold .mark")) == 2
-  expect tab.attribute(css(".lane.gold .stuck"), "title") == "Step 6: stuck"
+  expect tab.attribute(css(".lane.gold .stuck"), "data-tip") == "Step 6: stuck"
   expect tab.count(css(".lane.jade .mark")) == 2 and tab.count(css(".lane.jade .stuck")) == 0
   expect lane(tab, "gold") == "gold: jammed since step 4"
   expect lane(tab, "jade") == "jade: jammed since step 7"
