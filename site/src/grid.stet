@@ -12,6 +12,10 @@ pub table Heading | dx: Int | dy: Int {
   west            | -1      | 0
 }
 
+pub spec fn Heading.is_opposite(self, other: Heading) -> Bool {
+  (self, other) is (:north, :south) | (:south, :north) | (:east, :west) | (:west, :east)
+}
+
 // From a room or a post, this is the doorway on that side.
 pub fn Spot.beside(self, heading: Heading) -> Spot {
   Spot { x: @x + heading.dx, y: @y + heading.dy }

@@ -22,6 +22,8 @@ pub fn Play.is_looking_back(self) -> Bool { @shown < @walk.length() }
 pub fn Play.scrub(edit self, step: Int) {
   claim identical(@walk, old @walk)
   claim if 0 <= step <= @walk.steps.size { @shown == step }
+  claim if step < 0 { @shown == 0 }
+  claim if step > @walk.steps.size { @shown == @walk.steps.size }
 
   @shown = step.clamp(0, @walk.length())
 }
@@ -39,7 +41,39 @@ pub fn Play.cut(edit self, step: Size) {
 // reels the cord in, and elsewhere going along the cord only scrubs. Leaving the cord drops the
 // rest of it.
 pub fn Play.move(edit self, heading: Heading) -> Obstacle? {
+  spec before = old @walk
+  spec at = old @shown
+  spec goes_back = at > 0 and heading.is_opposite(before.steps[at - 1].heading)
+  spec goes_along = at < before.steps.size and heading == before.steps[at].heading
+
+  // It takes every legal step and every step back, and nothing else.
+  claim (result is none) == (goes_back or before.may_go_from(at, heading))
   claim if result is not none { identical(self, old self) }
+  claim identical(@walk.maze, before.maze)
+
+  // Going back from the end is a shortening by one.
+  claim if goes_back and at == before.steps.size {
+    @walk.steps == before.steps[..at - 1] and @shown == at - 1
+  }
+
+  // Going along the cord, either way, keeps all of it.
+  claim if goes_back and at < before.steps.size { identical(@walk, before) and @shown == at - 1 }
+  claim if goes_along {
+    result is none and identical(@walk, before) and @shown == at + 1
+  }
+
+  // Walking on, or off the cord, keeps the steps up to the one on show and adds this one.
+  claim if result is none and not goes_back and not goes_along {
+    @walk.steps.size == at + 1
+      and @walk.steps[..at] == before.steps[..at]
+      and @walk.steps[at].heading == heading
+      and @shown == at + 1
+  }
+
+  // Whatever the rules above say, the ball goes to the next room that way, and what's still on
+  // show of the old walk is just as it was.
+  claim if result is none { @walk.room_at(@shown) == before.room_at(at).beyond(heading) }
+  claim @walk.steps[..min(at, @shown)] == before.steps[..min(at, @shown)]
 
   room = @walk.room_at(@shown).beyond(heading)
   if @shown > 0 and room == @walk.room_at(@shown - 1) {

@@ -83,15 +83,19 @@ pub fn Walk.is_jammed(self, color: Color) -> Bool {
   bell.is_jammed(@cord, @maze.gates, color, @moves(color))
 }
 
-// The rules allow the next step to go this way.
-pub spec fn Walk.may_go(self, heading: Heading) -> Bool {
-  doorway = @room().beside(heading)
-  @room() != @maze.center()
-    and @steps.size < @maze.cord_length
+// The rules allow a step this way after the first `step` steps, whatever came later.
+pub spec fn Walk.may_go_from(self, step: Int, heading: Heading) -> Bool {
+  room = @room_at(step)
+  doorway = room.beside(heading)
+  room != @maze.center()
+    and step < @maze.cord_length
     and @maze.doorways.has(doorway)
-    and (every gate in @maze.gates { gate.doorway(@moves(gate.color)) != doorway })
-    and (every step in 0..=@steps.size { @room_at(step) != @room().beyond(heading) })
+    and (every gate in @maze.gates { gate.doorway(@moves_at(step, gate.color)) != doorway })
+    and (every earlier in 0..=step { @room_at(earlier) != room.beyond(heading) })
 }
+
+// The rules allow the next step to go this way.
+pub spec fn Walk.may_go(self, heading: Heading) -> Bool { @may_go_from(@steps.size, heading) }
 
 // What stops the next step from going this way, if anything does.
 pub fn Walk.obstacle(self, heading: Heading) -> Obstacle? {
