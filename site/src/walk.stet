@@ -68,7 +68,11 @@ pub fn Walk.room(self) -> Spot { @room_at(@steps.size) }
 
 pub fn Walk.has_arrived(self) -> Bool { @room() == @maze.center() }
 
-pub fn Walk.route(self) -> List<Heading> { @steps.map(step => step.heading) }
+pub fn Walk.route(self) -> List<Heading> {
+  claim result.size == @steps.size and every i, step in @steps { result[i] == step.heading }
+
+  @steps.map(step => step.heading)
+}
 
 pub fn Walk.moves_at(self, step: Int, color: Color) -> Size { @all_moves_at(step).of(color) }
 
@@ -156,8 +160,15 @@ pub fn Walk.up_to(self, step: Size) -> Walk {
 
 // Follows a route for as long as the rules allow.
 pub fn Walk.along(maze: Maze, route: [Heading]) -> Walk {
+  claim identical(result.maze, maze) and result.steps.size <= route.size
+  claim every i, step in result.steps { step.heading == route[i] }
+  claim result.steps.size == route.size or not result.may_go(route[result.steps.size])
+
   var walk = Walk(maze)
-  for heading in route {
+  for at, heading in route {
+    invariant identical(walk.maze, maze) and walk.steps.size == at
+    invariant every i, step in walk.steps { step.heading == route[i] }
+
     if not walk.go(heading) { break }
   }
 
@@ -171,8 +182,24 @@ pub proof fn same_way_same_maze(a: Walk, b: Walk, step: Size) {
   require every i in 0..step { a.steps[i].heading == b.steps[i].heading }
   claim a.cord[..step] == b.cord[..step] and a.room_at(step) == b.room_at(step)
   claim every color: Color { a.moves_at(step, color) == b.moves_at(step, color) }
+  claim a.steps[..step] == b.steps[..step]
 
   if step > 0 { same_way_same_maze(a, b, step - 1) }
+}
+
+// Only a walk's route is saved. Following it again loses no step, and gives the same cord and the
+// same gates all the way.
+pub proof fn a_saved_walk_comes_back(walk: Walk) {
+  spec again = Walk.along(walk.maze, walk.route())
+  claim again.steps == walk.steps and again.cord == walk.cord
+
+  same_way_same_maze(again, walk, again.steps.size)
+  length = again.steps.size
+  if length < walk.steps.size {
+    prove walk.may_go_from(length, walk.steps[length].heading)
+    prove every step in 0..=length { again.room_at(step) == walk.room_at(step) }
+    prove again.may_go(walk.steps[length].heading)
+  }
 }
 
 // Once a color is jammed, it stays just as it is for the rest of the walk.
