@@ -26,6 +26,19 @@ pub fn Spot.beyond(self, heading: Heading) -> Spot {
   Spot { x: @x + 2 * heading.dx, y: @y + 2 * heading.dy }
 }
 
+// North is up the plan and east is to the right, and a doorway lies midway between its two rooms.
+pub proof fn a_doorway_joins_two_rooms(room: Spot, heading: Heading) {
+  spec doorway = room.beside(heading)
+  claim match heading {
+    :north => doorway.x == room.x and doorway.y == room.y - 1
+    :east => doorway.x == room.x + 1 and doorway.y == room.y
+    :south => doorway.x == room.x and doorway.y == room.y + 1
+    :west => doorway.x == room.x - 1 and doorway.y == room.y
+  }
+
+  claim room.beyond(heading) == doorway.beside(heading)
+}
+
 // How far the target lies in this heading. It's negative if the target is behind.
 pub fn Spot.offset_to(self, target: Spot, heading: Heading) -> Int {
   (target.x - @x) * heading.dx + (target.y - @y) * heading.dy

@@ -28,8 +28,37 @@ pub fn Gate.quarters(self, moves: Int) -> Int {
 // The doorway that the gate shuts, once it has moved `moves` times.
 pub fn Gate.doorway(self, moves: Int) -> Spot { @post.beside(@start.turned(@quarters(moves))) }
 
+// Seen from the post, the second doorway is a quarter turn clockwise of the first.
+spec fn is_clockwise(post: Spot, first: Spot, second: Spot) -> Bool {
+  second.x - post.x == post.y - first.y and second.y - post.y == first.x - post.x
+}
+
+// A gate starts where it's drawn, and each move is a quarter turn. A wheel always goes clockwise,
+// and a gate that swings goes out its own way and then comes back.
+pub proof fn a_move_is_a_quarter_turn(gate: Gate, moves: Size) {
+  spec now = gate.doorway(moves)
+  spec next = gate.doorway(moves + 1)
+  spec goes_clockwise = match gate.motion {
+    :wheels => true
+    :swings_clockwise => moves % 2 == 0
+    :swings_counterclockwise => moves % 2 == 1
+  }
+
+  claim gate.doorway(0) == gate.post.beside(gate.start)
+  claim if goes_clockwise {
+    is_clockwise(gate.post, now, next)
+  } else {
+    is_clockwise(gate.post, next, now)
+  }
+
+  // So a gate that isn't jammed never seems to stay still.
+  claim next != now
+}
+
 // Every doorway that the gate ever shuts.
 pub fn Gate.doorways(self) -> List<Spot> {
+  claim every moves: Size { result.has(@doorway(moves)) }
+
   List.filled_by(if @motion == :wheels { 4 } else { 2 }, moves => @doorway(moves))
 }
 
@@ -59,6 +88,10 @@ pub fn Maze.bell_steps(self) -> List<Int> {
 
 // The colors that have a gate in this maze.
 pub fn Maze.colors(self) -> List<Color> {
+  claim every color: Color {
+    result.has(color) == any gate in @gates { gate.color == color }
+  }
+
   Color.all.filter(color => @gates.any(gate => gate.color == color))
 }
 
