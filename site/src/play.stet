@@ -94,6 +94,11 @@ pub fn Play.move(edit self, heading: Heading) -> Obstacle? {
 
 // The step at which the cord reaches this room, if it does.
 pub fn Play.step_in(self, room: Spot) -> Int? {
+  claim if result is some(step) { 0 <= step <= @walk.steps.size }
+  claim every step in 0..=@walk.steps.size {
+    (result == some(step)) == (@walk.room_at(step) == room)
+  }
+
   for step in 0..=@walk.length() {
     if @walk.room_at(step) == room { return step }
   }
@@ -104,6 +109,16 @@ pub fn Play.step_in(self, room: Spot) -> Int? {
 // The way to go next, to follow a pointer that's in the target room. It's always a way that gets
 // closer, and it's an open one if there's a choice.
 pub fn Play.heading_to(self, target: Spot) -> Heading? {
+  spec here = @walk.room_at(@shown)
+  claim if result is some(heading) { here.offset_to(target, heading) > 0 }
+
+  // A drag only goes back along the cord if the pointer is on an earlier part of it.
+  claim if result is some(heading)
+      and @shown > 0
+      and here.beyond(heading) == @walk.room_at(@shown - 1) {
+    any step in 0..@shown { @walk.room_at(step) == target }
+  }
+
   from = @walk.room_at(@shown)
   closer = Heading.all.filter(it => from.offset_to(target, it) > 0)
 

@@ -84,6 +84,8 @@ pub fn Walk.moves(self, color: Color) -> Size { @moves_at(@steps.size, color) }
 
 // Whether the gates of this color would stay still if the bell rang now.
 pub fn Walk.is_jammed(self, color: Color) -> Bool {
+  claim result == would_close_on(@cord, @maze.gates, color, @moves_at(@steps.size, color))
+
   bell.is_jammed(@cord, @maze.gates, color, @moves(color))
 }
 
@@ -104,6 +106,19 @@ pub spec fn Walk.may_go(self, heading: Heading) -> Bool { @may_go_from(@steps.si
 // What stops the next step from going this way, if anything does.
 pub fn Walk.obstacle(self, heading: Heading) -> Obstacle? {
   claim (result is none) == @may_go(heading)
+
+  // The reason that the player is given is a true one.
+  claim if result is some(reason) {
+    match reason {
+      :arrived => @room() == @maze.center()
+      :wall => not @maze.doorways.has(@room().beside(heading))
+      :gate(color) => any gate in @maze.gates {
+        gate.color == color and gate.doorway(@moves(color)) == @room().beside(heading)
+      }
+      :own_cord => any step in 0..=@steps.size { @room_at(step) == @room().beyond(heading) }
+      :out_of_cord => @steps.size == @maze.cord_length
+    }
+  }
 
   if @has_arrived() { return :arrived }
 
@@ -190,16 +205,21 @@ pub proof fn same_way_same_maze(a: Walk, b: Walk, step: Size) {
 // Only a walk's route is saved. Following it again loses no step, and gives the same cord and the
 // same gates all the way.
 pub proof fn a_saved_walk_comes_back(walk: Walk) {
-  spec again = Walk.along(walk.maze, walk.route())
-  claim again.steps == walk.steps and again.cord == walk.cord
-
-  same_way_same_maze(again, walk, again.steps.size)
-  length = again.steps.size
-  if length < walk.steps.size {
-    prove walk.may_go_from(length, walk.steps[length].heading)
-    prove every step in 0..=length { again.room_at(step) == walk.room_at(step) }
-    prove again.may_go(walk.steps[length].heading)
+  claim if Walk.along(walk.maze, walk.route()) returns again {
+    again.steps == walk.steps and again.cord == walk.cord
   }
+
+  if Walk.along(walk.maze, walk.route()) returns again {
+    same_way_same_maze(again, walk, again.steps.size)
+    if again.steps.size < walk.steps.size { a_step_can_be_taken_again(walk, again) }
+  }
+}
+
+// A walk that has gone part of another's way may take that one's next step.
+proof fn a_step_can_be_taken_again(whole: Walk, part: Walk) {
+  require identical(part.maze, whole.maze) and part.steps.size < whole.steps.size
+  require part.steps == whole.steps[..part.steps.size]
+  claim part.may_go(whole.steps[part.steps.size].heading)
 }
 
 // Once a color is jammed, it stays just as it is for the rest of the walk.
