@@ -1,3 +1,4 @@
+import ./helpers { expect_a_puzzle_of_links, expect_free_gates }
 import ./plan
 
 const small = Recipe {
@@ -16,6 +17,8 @@ test "a maze that's built has one route, which takes all of the cord and holds a
     [route] = solver.shortest_routes(maze) else panic("there isn't exactly one route")
     expect route.size == maze.cord_length and route.size >= 11
     expect not jams.held_gates(Walk.along(maze, route)).is_empty()
+    expect_a_puzzle_of_links(maze)
+    expect_free_gates(maze)
   }
 }
 

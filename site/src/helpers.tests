@@ -1,5 +1,6 @@
-import ./grid { Heading }
+import ./grid { Heading, Spot }
 import ./maze { Maze }
+import ./model { Model, toward }
 import ./plan
 
 // Reads a route such as "nnesw".
@@ -40,3 +41,29 @@ pub const answers: List<Text> = [
 ]
 
 pub const thirteenth_answer = "wwwnenenwwnenneesessw"
+
+// No gate swings into a wall, or into another gate's doorway.
+pub fn expect_free_gates(maze: Maze) {
+  start = Model(maze)
+  var doorways = List<Spot>()
+  for i, gate in maze.gates {
+    angles: List<Int> = if gate.motion == :wheels {
+      [0, 90, 180, 270]
+    } else {
+      [start.angles[i], start.next_angle(i)]
+    }
+
+    doorways.append(angles.map(angle => toward(gate.post, angle)))
+  }
+
+  expect doorways.all(doorway => maze.doorways.has(doorway))
+  expect Set.of(doorways).size == doorways.size
+}
+
+// The model judges this, since the builder goes by the solver and by `held_gates`. There's one way
+// through, it takes all of the cord, and a gate would shut it if the gates weren't linked.
+pub fn expect_a_puzzle_of_links(maze: Maze) {
+  ways = Model(maze).ways_through()
+  expect ways.map(way => way.size) == [maze.cord_length]
+  expect Model(maze, links: :unlinked).after_all(ways[0]) is none
+}
