@@ -1,5 +1,9 @@
+import codec
+import sha256
 import ./helpers { expect_a_puzzle_of_links, expect_free_gates, route, thirteenth_answer }
 import ./maze { Maze }
+import ./plan
+import ./published { published }
 import ./solver
 
 expect parse("12") == 12
@@ -35,4 +39,32 @@ test "so does a maze of any other number" (number: Uncharted) {
 test "a number keeps its maze from one version to the next" {
   level = try_level(13, 0) else panic("maze 13 has changed")
   expect solver.shortest_routes(level.maze) == [route(thirteenth_answer)]
+}
+
+test "each recipe still gives the whole of the maze that it first gave" {
+  for pinned in published {
+    maze = built(Number.of(pinned.number) else panic("no such number"))
+    expect plan.write(maze) == pinned.drawing
+    expect maze.steps_per_bell == pinned.steps_per_bell and maze.cord_length == pinned.answer.size
+    expect solver.shortest_routes(maze) == [route(pinned.answer)]
+  }
+}
+
+fn fingerprint(first: Number, last: Number) -> Text {
+  var drawings = ""
+  for number in first..=last {
+    maze = built(number)
+    drawings.add("{maze.steps_per_bell} {maze.cord_length}\n{plan.write(maze)}\n")
+  }
+
+  codec.hex(sha256.sha256(drawings)[..8])
+}
+
+// A small change to the builder may alter only one maze in many, so this covers more of them. If
+// it fails, some links and saved cords now lead to another maze.
+test "the chambers, and the first and last of the numbered mazes, are all as they were" {
+  set_time_limit(120s)
+  expect fingerprint(1, 12) == "97518a4416e3754b"
+  expect fingerprint(13, 212) == "597c623826a3abb2"
+  expect fingerprint(999_980, 999_999) == "4f70ba30a0e451e2"
 }

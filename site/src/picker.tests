@@ -1,6 +1,8 @@
 import test_tabs { BrowserTab, becomes_true, css, open_blank_tab, open_tab, wait }
 import ./helpers { answers, thirteenth_answer }
 import ./page_helpers { Silence, drawn_cord, keys, status }
+import ./published { published }
+import ./shapes
 import ./speaker { Speaker }
 
 with test_tabs, Speaker = Silence {}
@@ -91,4 +93,15 @@ test "nothing is played while a maze is being built, and leaving stops the build
   wait(10s)
   expect title(tab) == "The Wedge" and tab.texts(css("#step")) == ["Step 0"]
   expect not tab.is_visible("Building the maze…")
+}
+
+// The page counts the tries itself, and runs the builder as JavaScript, which other tests don't.
+test "a link opens the maze that was first published under its number" {
+  set_time_limit(120s)
+  pinned = published[each(0..published.size)]
+  tab = open_tab("/?maze={pinned.number}")
+  expect becomes_true(10s, () => title(tab) == "Uncharted Maze {pinned.number}")
+  expect tab.attribute(css(".wall"), "d") == shapes.walls(pinned.maze())
+  keys(tab, pinned.answer)
+  expect status(tab).starts_with("You've reached the center in {pinned.answer.size} steps.")
 }
