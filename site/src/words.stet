@@ -59,7 +59,9 @@ fn outlook(walk: Walk) -> Text {
 
 fn triumph(walk: Walk) -> Text {
   arrival = "You've reached the center in {walk.length().with_noun("step", "steps")}."
-  held = jams.held_gates(walk).size
+
+  // A walk can pass the same wheel twice.
+  held = Set.of(jams.held_gates(walk).map(it => it.gate.post)).size
   if held == 0 {
     arrival
   } else {

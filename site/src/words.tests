@@ -1,4 +1,5 @@
 import ./helpers { courtyard, route }
+import ./levels
 
 fn told(letters: Str) -> Text { story(Walk.along(courtyard(), route(letters))) }
 
@@ -10,3 +11,11 @@ expect told("nee") == "The bell rings, and every gate swings but gold. The cord 
 expect told("neennwnww") == "The bell rings, and every gate sticks."
 expect told("nwwse") == "There's no way on from here."
 expect story(Walk.along(courtyard(cord_length: 2), route("ww"))) == "The cord has run out."
+
+test "a wheel that's passed twice while it's held counts as one gate" {
+  level = levels.try_level(17, 2) else panic("maze 17 has changed")
+  walk = Walk.along(level.maze, route("wwnenesennennnwswwsse"))
+  expect jams.held_gates(walk).size == 2
+  expect story(walk)
+    == "You've reached the center in 21 steps. The cord held 1 gate open from afar."
+}
