@@ -21,12 +21,23 @@ pub data Recipe {
 
 const changes_per_draft = 400
 
+// No gate swings into a wall, however many times it moves.
+spec fn has_free_gates(maze: Maze) -> Bool {
+  every gate in maze.gates {
+    every moves: Size { maze.doorways.has(gate.doorway(moves)) }
+  }
+}
+
 // The same recipe and seed always give the same maze. It's none if this seed leads nowhere.
 pub fn attempt(recipe: Recipe, seed: Int) -> Maze? {
+  claim if result is some(maze) { has_free_gates(maze) }
+
   var rng = random.new(seed)
   var best = draft(recipe, edit rng)
   var verdict = judge(best, recipe)
   for _ in 0..changes_per_draft {
+    invariant has_free_gates(best)
+
     changed = change(best, edit rng)
     next = judge(changed, recipe)
     if next.faults > verdict.faults { continue }
@@ -76,6 +87,8 @@ fn posts(size: Int) -> List<Spot> {
 }
 
 fn draft(recipe: Recipe, edit rng: Rng) -> Maze {
+  claim has_free_gates(result)
+
   entrance = Spot { x: recipe.size, y: 2 * recipe.size - 1 }
   var maze = Maze {
     size: recipe.size,
@@ -95,6 +108,8 @@ fn draft(recipe: Recipe, edit rng: Rng) -> Maze {
 
 // Opens winding passages from this room to every room that hasn't been visited.
 fn carve(edit maze: Maze, room: Spot, edit visited: Set<Spot>, edit rng: Rng) {
+  claim maze.gates == old maze.gates
+
   for heading in rng.sample(Heading.all, 4) {
     next = room.beyond(heading)
     if not maze.contains(next) or visited.has(next) { continue }
@@ -106,6 +121,8 @@ fn carve(edit maze: Maze, room: Spot, edit visited: Set<Spot>, edit rng: Rng) {
 
 // Gates never hang on neighboring posts, so no two can meet in a doorway.
 fn hang_gate(edit maze: Maze, color: Color, like: Motion, edit rng: Rng) {
+  claim if has_free_gates(old maze) { has_free_gates(maze) }
+
   free = posts(maze.size).filter(post => maze.gates.all(it => it.post.distance(post) > 2))
   post = rng.choice(free) else return
   motion: Motion = match like {
@@ -115,11 +132,14 @@ fn hang_gate(edit maze: Maze, color: Color, like: Motion, edit rng: Rng) {
 
   gate = Gate { post, color, start: Heading.all[rng.below(4)], motion }
   for doorway in gate.doorways() { maze.doorways.add(doorway) }
+  prove every moves: Size { maze.doorways.has(gate.doorway(moves)) }
   maze.gates.push(gate)
 }
 
 // Moves one gate, or builds or knocks down one wall.
 fn change(maze: Maze, edit rng: Rng) -> Maze {
+  claim if has_free_gates(maze) { has_free_gates(result) }
+
   var changed = copy maze
   if rng.chance(0.35) {
     gate = changed.gates.remove(rng.below(changed.gates.size))
