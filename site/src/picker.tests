@@ -53,6 +53,47 @@ test "two tabs don't lose each other's progress" {
   expect one.texts(css(".solved")) == ["1", "2"] and title(two) == "The Wedge"
 }
 
+test "of two tabs on one maze, the cord that changed last is kept, and so is a win" {
+  (one, two) = (open_tab("/?maze=1"), open_tab("/?maze=1"))
+  keys(one, answers[0])
+  keys(two, "wn")
+  last = drawn_cord(two)
+
+  // Looking back changes no cord, so it saves none.
+  one.press(",")
+  one.reload()
+  expect drawn_cord(one) == last and one.texts(css(".unaided")) == ["1"]
+}
+
+test "a hint still counts after a reload, and in another tab" {
+  (one, two) = (open_tab("/?maze=1"), open_tab("/?maze=1"))
+  one.click("Hint")
+  one.reload()
+  keys(two, answers[0])
+  expect one.texts(css(".solved")) == ["1"] and one.count(css(".unaided")) == 0
+}
+
+test "a hint doesn't spoil a gold medal that another tab has only just won" {
+  tab = open_tab("/?maze=1")
+  tab.store(:local, "cord-and-gates", `{"visits":{"1":{"is_solved":true}}}`, is_heard: false)
+  tab.click("Hint")
+  tab.reload()
+  expect tab.texts(css(".unaided")) == ["1"]
+}
+
+test "a numbered maze's cord comes back after a reload" {
+  set_time_limit(120s)
+  tab = open_tab("/?maze=14")
+  expect becomes_true(10s, () => title(tab) == "Uncharted Maze 14")
+  keys(tab, published[1].answer[..9])
+
+  // Undo's history isn't saved, so its button is all that differs.
+  before = (drawn_cord(tab), tab.screen().replace("[Undo]", "[Undo, disabled]"))
+  tab.reload()
+  expect becomes_true(10s, () => title(tab) == "Uncharted Maze 14")
+  expect (drawn_cord(tab), tab.screen()) == before and tab.texts(css("#step")) == ["Step 9"]
+}
+
 test "a saved route is only followed as far as the rules allow" {
   tab = open_blank_tab()
   tab.store(:local, "cord-and-gates", `{"visits":{"1":{"route":["north","east","east"]}}}`)

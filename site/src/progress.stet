@@ -31,8 +31,10 @@ pub fn keep_walk(number: Number, walk: Walk) {
   })
 }
 
-// A hint counts only until the maze has been solved.
+// A hint counts only until the maze has been solved, which another tab may only just have done.
 pub fn keep_hint(number: Number) {
-  if visit(number).is_solved { return }
-  @saved.change(progress => progress.visits.get_or_insert("{number}", Visit {}).had_hint = true)
+  @saved.change(progress => {
+    edit kept = progress.visits.get_or_insert("{number}", Visit {})
+    if not kept.is_solved { kept.had_hint = true }
+  })
 }
