@@ -19,6 +19,7 @@ pub data Recipe {
   holds: Int,
 }
 
+// Even one more or one fewer would change some of the numbered mazes.
 const changes_per_draft = 400
 
 // No gate swings into a wall, however many times it moves.

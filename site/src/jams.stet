@@ -55,6 +55,8 @@ pub fn first_wedge(walk: Walk, color: Color) -> Gate? {
 // A gate that the walk passed while it would have been shut, had a linked gate not been jammed.
 pub data HeldGate { gate: Gate, wedge: Gate, step: Int }
 
+// This is the builder's estimate. It takes no account of a wheel that would have stuck by itself,
+// and lists a gate each time it's passed. Changing it would change the numbered mazes.
 pub fn held_gates(walk: Walk) -> List<HeldGate> {
   var held = List<HeldGate>()
   for i, doorway in walk.cord {
@@ -65,4 +67,20 @@ pub fn held_gates(walk: Walk) -> List<HeldGate> {
   }
 
   held
+}
+
+// The gates that would have been shut when the walk passed them, if no gates were linked.
+pub fn held_from_afar(walk: Walk) -> List<Gate> {
+  walk.maze.gates.filter(gate => would_bar_alone(walk, gate))
+}
+
+fn would_bar_alone(walk: Walk, gate: Gate) -> Bool {
+  var moves = 0
+  for i, doorway in walk.cord {
+    if gate.doorway(moves) == doorway { return true }
+    is_wedged = walk.cord[..i + 1].has(gate.doorway(moves + 1))
+    if walk.maze.rings_at(i + 1) and not is_wedged { moves += 1 }
+  }
+
+  false
 }

@@ -59,9 +59,7 @@ fn outlook(walk: Walk) -> Text {
 
 fn triumph(walk: Walk) -> Text {
   arrival = "You've reached the center in {walk.length().with_noun("step", "steps")}."
-
-  // A walk can pass the same wheel twice.
-  held = Set.of(jams.held_gates(walk).map(it => it.gate.post)).size
+  held = jams.held_from_afar(walk).size
   if held == 0 {
     arrival
   } else {

@@ -19,3 +19,16 @@ test "a wheel that's passed twice while it's held counts as one gate" {
   expect story(walk)
     == "You've reached the center in 21 steps. The cord held 1 gate open from afar."
 }
+
+test "a wheel counts as held just when it would have been in the way without its link" {
+  set_time_limit(120s)
+  for (number, tries, answer, held) in [
+    // The last wheel would have stuck by itself, out of the way.
+    (34_429, 1, "wwnwnennnwneeseswsssenn", "1 gate"),
+    // One wheel would have turned on, and then stuck in the way.
+    (3509, 2, "neeenwwneenwnwnwsswse", "3 gates"),
+  ] {
+    level = levels.try_level(number, tries) else panic("maze {number} has changed")
+    expect story(Walk.along(level.maze, route(answer))).ends_with("held {held} open from afar.")
+  }
+}
