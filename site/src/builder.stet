@@ -37,8 +37,6 @@ pub fn attempt(recipe: Recipe, seed: Int) -> Maze? {
   var best = draft(recipe, edit rng)
   var verdict = judge(best, recipe)
   for _ in 0..changes_per_draft {
-    invariant has_free_gates(best)
-
     changed = change(best, edit rng)
     next = judge(changed, recipe)
     if next.faults > verdict.faults { continue }

@@ -211,6 +211,8 @@ pub proof fn a_saved_walk_comes_back(walk: Walk) {
 
   if Walk.along(walk.maze, walk.route()) returns again {
     same_way_same_maze(again, walk, again.steps.size)
+
+    // `along` stops early only at a step that's refused, and this one can't be.
     if again.steps.size < walk.steps.size { a_step_can_be_taken_again(walk, again) }
   }
 }
