@@ -6,6 +6,8 @@ pub type Play { pub readonly walk: Walk, pub readonly shown: Size }
   claim @shown <= @walk.steps.size
 
 pub fn Play.new(take walk: Walk) -> Play {
+  claim identical(result.walk, walk) and result.shown == walk.steps.size
+
   shown = walk.length()
   Play { walk, shown }
 }
@@ -49,6 +51,7 @@ pub fn Play.move(edit self, heading: Heading) -> Obstacle? {
   // It takes every legal step and every step back, and nothing else.
   claim (result is none) == (goes_back or before.may_go_from(at, heading))
   claim if result is not none { identical(self, old self) }
+  claim if result is some(reason) { before.is_in_the_way(reason, at, heading) }
   claim identical(@walk.maze, before.maze)
 
   // Going back from the end is a shortening by one.

@@ -103,22 +103,25 @@ pub spec fn Walk.may_go_from(self, step: Int, heading: Heading) -> Bool {
 // The rules allow the next step to go this way.
 pub spec fn Walk.may_go(self, heading: Heading) -> Bool { @may_go_from(@steps.size, heading) }
 
+// This obstacle really does stop a step this way after the first `step` steps.
+pub spec fn Walk.is_in_the_way(self, obstacle: Obstacle, step: Int, heading: Heading) -> Bool {
+  room = @room_at(step)
+  match obstacle {
+    :arrived => room == @maze.center()
+    :wall => not @maze.doorways.has(room.beside(heading))
+    :gate(color) => any gate in @maze.gates {
+      gate.color == color and gate.doorway(@moves_at(step, color)) == room.beside(heading)
+    }
+    :own_cord => any earlier in 0..=step { @room_at(earlier) == room.beyond(heading) }
+    :out_of_cord => step == @maze.cord_length
+  }
+}
+
 // What stops the next step from going this way, if anything does.
 pub fn Walk.obstacle(self, heading: Heading) -> Obstacle? {
   claim (result is none) == @may_go(heading)
 
-  // The reason that the player is given is a true one.
-  claim if result is some(reason) {
-    match reason {
-      :arrived => @room() == @maze.center()
-      :wall => not @maze.doorways.has(@room().beside(heading))
-      :gate(color) => any gate in @maze.gates {
-        gate.color == color and gate.doorway(@moves(color)) == @room().beside(heading)
-      }
-      :own_cord => any step in 0..=@steps.size { @room_at(step) == @room().beyond(heading) }
-      :out_of_cord => @steps.size == @maze.cord_length
-    }
-  }
+  claim if result is some(reason) { @is_in_the_way(reason, @steps.size, heading) }
 
   if @has_arrived() { return :arrived }
 
