@@ -22,35 +22,72 @@ been tried in Chromium.
 - **Hint** shows the last step that's still on the way, and points on from there. A chamber's medal
   is gold if you first solved it without a hint.
 
+A win says how many gates the cord held open from afar. Those are the gates that would have been in
+the way if none were linked.
+
 The browser keeps each maze's cord and your medals. If two tabs have the same maze open, the cord
 that changed last is the one that's kept.
 
 ## The rules
 
-These are proved for every maze and every walk, in bell.stet, walk.stet and play.stet.
+### Proved
+
+These hold for every maze and every walk.
 
 1. Gates move only at a bell, which falls after exactly every so many steps.
 2. At a bell, all the gates of a color move on once, unless one of them would close on the cord laid
    by then. Then they all stay still. The step that rings the bell counts as laid.
-3. No gate ever stands on the cord, and a color that's jammed stays as it is for the rest of the walk.
-4. A step is taken exactly when it goes through a doorway that has no wall or shut gate, into a room
-   that the walk hasn't been in, with cord to spare and the center not yet reached. A move that's
-   refused changes nothing.
-5. Shortening the cord leaves the earlier steps as they were, and the maze at a step depends only on
+3. Each move of a gate is a quarter turn. A wheel always goes clockwise, and any other gate goes out
+   its own way and then comes back.
+4. No gate ever stands on the cord, and a color that's jammed stays as it is for the rest of the walk.
+5. A step is taken exactly when it goes through a doorway that has no wall or shut gate, into a room
+   that the walk hasn't been in, with cord to spare and the center not yet reached.
+6. Shortening the cord leaves the earlier steps as they were, and the maze at a step depends only on
    the way taken to it. So shortening restores the maze exactly.
-6. Scrubbing never changes the walk, and gives the walk as it would be if shortened to that step.
+7. Scrubbing never changes the walk, and gives the walk as it would be if shortened to that step.
+8. A move from the step on show takes every legal step and every step back, and nothing else. Going
+   back from the end shortens the cord by one. Any other move along the cord keeps all of it.
+   Walking off keeps the steps up to the one on show, and adds the new one. A move that's refused
+   changes nothing, and names something that really is in the way.
+9. A drag only picks a way that leads toward the pointer, and only goes back if the pointer is on an
+   earlier part of the cord. That it picks a way at all, and which, is only tested.
+10. Following a walk's route again in the same maze gives the same cord and gates at every step. Any
+    other route is followed up to the first step that the rules refuse. Keeping the route in the
+    browser, and finding the same maze again, are only tested.
+11. The game knows exactly whether a color is jammed and since which step, and the gate that it
+    blames is one that the cord wedges. That it blames the earliest is only tested.
+12. In a maze that the builder makes, no gate swings into a wall.
 
-The proofs say nothing about a call that panics, as one would on a coordinate near 2^63.
+The proofs stop at these values. None covers the page's state, which passes them around, or what's
+drawn from them. They say nothing about a call that panics, as one would on a coordinate near 2^63.
+They also take the center's place from the same code as the game does, so that's only tested.
 
-These are only tested:
+### Only tested
 
-- Which doorway a gate shuts after so many moves, and which room lies beyond a doorway. The proofs
-  rely on the same code for those. A test also compares random walks with a plain replay.
-- Each chamber has exactly one way through, and from the second on it needs a gate to be held open
-  by a linked one. The builder checks the same of each maze that it makes, using a solver that's
-  tested against trying every walk. That it always finds a maze is only tried on a few numbers.
-- All that the page draws and says, the pointer and the keys, hints, Undo and saving. The tests see
-  which sound is asked for, but not how it sounds.
+Several tests compare the game with model.tests, a plain version of the rules that calls none of the
+game's code.
+
+- **The screen.** After each move of a drawn mix of steps, scrubs, cuts, Undos, hints and reloads,
+  the gates, locks, knots, cord, gauges, lanes and buttons are compared with the model. Four longer
+  mixes in Chromium add drags and taps, and read back the angles of the gates themselves.
+- **The puzzles.** Each maze has exactly one way through, which takes all of the cord. From the
+  second on, a gate would shut that way if the gates weren't linked. No two gates share a doorway,
+  and none swings into a wall. This is checked on every chamber, and on about 200 drawn numbers,
+  each of which has to be built within 40 tries. Nothing proves that the builder always finds a maze.
+- **Each number keeps its maze.** Six whole mazes are pinned in published.tests, with at least one
+  from each recipe, and the page has to open them by their links. A fingerprint covers the chambers,
+  mazes 13 to 212 and the last twenty. A change that altered only a rare maze could get past these.
+- **The rest:** the solver, against trying every walk, what the page says, the pointer and the keys,
+  medals, and saving, also from two tabs. The tests see which sound is asked for, but not how it sounds.
+
+### Checked as it runs
+
+The builder accepts a maze only once its solver has found just one way through, and it estimates
+that the way holds a gate open from afar. That estimate can misjudge a wheel. So every maze of the
+one recipe with wheels was judged once by the model, outside the tests. All were built, with one way
+through that needs the links.
+
+### Choices
 
 The brief left some things open, and these are the choices made. The cord can't enter a room twice,
 so each room on it is one moment to scrub to. It's exactly as long as the answer. Only cord in the
@@ -68,7 +105,8 @@ It's all in site/src.
 | State and input | game, progress, pointer, keyboard, cues, speaker |
 | Views | app, board, masonry, gates, cord, timeline, panel, picker, help |
 
-A change to the builder or its recipes changes the numbered mazes, and so breaks links to them.
+A change to the builder, its recipes, the solver or `jams.held_gates` can change the numbered mazes,
+and so break links to them and the cords that were saved in them.
 
 Of Stet's parts, it uses the look, icons, extra/undo, and the widgets dialog, shortcuts and tooltips.
 It leaves extra/zoomable, since that takes the drags and arrow keys that draw the cord. The timeline
