@@ -27,6 +27,24 @@ test "dragging along the cord scrubs, and straying from it cuts nothing" {
   expect tab.attribute(css(".cord-to-come"), "d") == three_steps
 }
 
+test "after looking back, the ball can be dragged to the end of the cord and back again" {
+  tab = open_tab("/")
+  keys(tab, "wne")
+  drag(tab, [(3, 7)])
+  drag(tab, [(3, 7), (5, 7), (3, 7), (3, 9)])
+  expect tab.count(css(".cord-to-come")) == 1
+  expect drawn_cord(tab) == one_step and tab.attribute(css(".cord-to-come"), "d") == three_steps
+}
+
+test "after looking back, a quick drag of the ball along the cord takes no short cut" {
+  tab = open_tab("/")
+  keys(tab, "wnee")
+  whole = drawn_cord(tab)
+  drag(tab, [(5, 9)])
+  drag(tab, [(5, 9), (7, 7)])
+  expect drawn_cord(tab) == whole
+}
+
 test "a tap walks in a straight line, and a tap elsewhere says what to do" {
   tab = open_tab("/")
   drag(tab, [(1, 1), (3, 9)])
