@@ -1,4 +1,8 @@
+import random
 import test_tabs { css, open_blank_tab, open_tab }
+import ./chambers { chambers }
+import ./helpers { answers, route }
+import ./model { Model }
 import ./page_helpers { Silence, drag, drawn_cord, keys, status }
 import ./speaker { Speaker }
 
@@ -43,6 +47,37 @@ test "after looking back, a quick drag of the ball along the cord takes no short
   drag(tab, [(5, 9)])
   drag(tab, [(5, 9), (7, 7)])
   expect drawn_cord(tab) == whole
+}
+
+// Each drag starts while looking back, on the ball or not, and jumps to any rooms of the cord.
+test "a drag that keeps to the cord shows the step under the pointer, and loses nothing" {
+  set_time_limit(4m)
+  (number, length) = each((1, 8), (4, 15), (11, 24))
+  letters = answers[number - 1][..length]
+  rooms = Model(chambers[number - 1].maze).after_all(route(letters))?.rooms else panic("no way")
+  tab = open_tab("/?maze={number}")
+  keys(tab, letters)
+
+  var rng = random.new(number)
+  for _ in 0..8 {
+    shown = rng.below(length)
+    tab.type("Step on show", "{shown}")
+
+    var step = if rng.chance(0.7) { shown } else { rng.below(length + 1) }
+    var spots: List<(Int, Int)> = [(rooms[step].x, rooms[step].y)]
+    for _ in 0..6 {
+      next = if rng.chance(0.2) { length } else { rng.below(length + 1) }
+
+      // Going next door to a later part of the cord is walking off it.
+      if next > step + 1 and rooms[step].distance(rooms[next]) == 2 { continue }
+      step = next
+      spots.push((rooms[step].x, rooms[step].y))
+    }
+
+    drag(tab, spots)
+    expect tab.attribute("Step on show", "max") == "{length}"
+    expect tab.value("Step on show") == "{step}"
+  }
 }
 
 test "a tap walks in a straight line, and a tap elsewhere says what to do" {
