@@ -18,7 +18,9 @@ been tried in Chromium.
 - **Walk** by dragging the ball, tapping a room in line with it, or with the arrow keys.
 - **Reel in** by going backward from the end of the cord.
 - **Scrub** by dragging along the cord, with the slider, or with `,` and `.`. That loses nothing.
-  *Cut here*, or walking off from an earlier step, drops the rest, and *Undo* brings it back.
+  *Cut here*, or walking off from an earlier step, drops the rest, and *Undo* brings it back. While
+  you're looking back, dragging the ball scrubs too, until you take it off the cord or straight into
+  a room next door that the cord reached later.
 - **Hint** shows the last step that's still on the way, and points on from there. A chamber's medal
   is gold if you first solved it without a hint.
 

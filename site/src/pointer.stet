@@ -4,8 +4,12 @@ import ./grid { Spot }
 import ./shapes
 import ./words
 
-// A drag keeps the purpose that it began with, so scrubbing can never cut the cord by a slip.
-type Purpose = draw | scrub
+// Only a drag that draws reels the cord in, so scrubbing can never shorten it by a slip.
+type Purpose =
+  | draw
+  | scrub    // It began on the cord, away from the ball.
+  | retrace  // It began on the ball while looking back, and scrubs until it walks off the cord.
+
 data Drag { pointer: Int, purpose: Purpose, room: Spot }
 
 var drag: Drag? = none
@@ -28,9 +32,9 @@ pub fn press(event: PointerEvent) {
 
   (room, ball) = (room_under(event), game.seen.room())
   @drag = Drag { pointer: event.id, purpose: :draw, room }
-  if room == ball { return }
-
-  if game.play.step_in(room) is some(step) {
+  if room == ball {
+    if game.play.is_looking_back() { @drag = Drag { pointer: event.id, purpose: :retrace, room } }
+  } else if game.play.step_in(room) is some(step) {
     @drag = Drag { pointer: event.id, purpose: :scrub, room }
     game.scrub(step)
   } else if room.x != ball.x and room.y != ball.y {
@@ -51,6 +55,7 @@ pub fn move(event: PointerEvent) {
   match held.purpose {
     :draw => draw_to(room)
     :scrub => if game.play.step_in(room) is some(step) { game.scrub(step) }
+    :retrace => retrace_to(room)
   }
 }
 
@@ -62,6 +67,18 @@ pub fn release(event: PointerEvent) {
 fn draw_to(room: Spot) {
   game.follow(room)
   if game.seen.has_arrived() { @drag = none }
+}
+
+fn retrace_to(room: Spot) {
+  if game.play.step_in(room) is some(step) {
+    // A new way has to be able to enter the rooms that the rest of the old one took.
+    is_short_cut = step > game.play.shown + 1 and game.seen.room().distance(room) == 2
+    if not is_short_cut { return game.scrub(step) }
+  }
+
+  cord = game.play.walk.cord
+  draw_to(room)
+  if game.play.walk.cord != cord and edit @drag is some(held) { held.purpose = :draw }
 }
 
 fn refuse(reason: Str) {

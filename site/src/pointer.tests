@@ -49,6 +49,23 @@ test "after looking back, a quick drag of the ball along the cord takes no short
   expect drawn_cord(tab) == whole
 }
 
+test "a ball that's dragged off the cord draws again, even into a room that the cord took later" {
+  tab = open_tab("/")
+  keys(tab, "wnee")
+  drag(tab, [(5, 9)])
+  drag(tab, [(5, 9), (5, 7), (3, 7), (3, 5), (3, 7)])
+  expect drawn_cord(tab) == "M5 10.5V10Q5 9 5 8Q5 7 4 7L3 7"
+  expect tab.count(css(".cord-to-come")) == 0
+}
+
+test "a ball that only bumps into a wall goes on scrubbing" {
+  tab = open_tab("/")
+  keys(tab, "wne")
+  drag(tab, [(5, 9)])
+  drag(tab, [(5, 9), (7, 9), (3, 9), (3, 7), (5, 7), (3, 7), (3, 9)])
+  expect drawn_cord(tab) == one_step and tab.attribute(css(".cord-to-come"), "d") == three_steps
+}
+
 // Each drag starts while looking back, on the ball or not, and jumps to any rooms of the cord.
 test "a drag that keeps to the cord shows the step under the pointer, and loses nothing" {
   set_time_limit(4m)
