@@ -96,6 +96,19 @@ test "a replay stops when the player scrubs, or opens another maze" {
   expect tab.texts(css("#step")) == ["Step 2"]
 }
 
+test "a ball that's caught during a replay stays in the hand" {
+  tab = open_tab("/")
+  keys(tab, answers[0])
+  tab.click("Replay")
+  tab.point_at(css("#board"), 5.0, 9.0)
+  tab.pointer_down()
+  wait(1s)
+
+  // From the entrance, this only bumps into a wall.
+  tab.point_at(css("#board"), 7.0, 9.0)
+  expect tab.value("Step on show") == "0" and tab.attribute("Step on show", "max") == "8"
+}
+
 test "a cut by key keeps the steps before it, and an Undo outlasts a reload" {
   tab = open_tab("/")
   keys(tab, "wnee")
