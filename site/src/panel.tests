@@ -1,6 +1,7 @@
-import test_tabs { css, open_tab, wait }
+import test_tabs { BrowserTab, css, open_tab, wait }
 import ./helpers { answers }
-import ./page_helpers { Silence, drawn_cord, keys, status }
+import ./keyboard
+import ./page_helpers { Silence, drag, drawn_cord, keys, status }
 import ./speaker { Speaker }
 
 with test_tabs, Speaker = Silence {}
@@ -107,6 +108,39 @@ test "a ball that's caught during a replay stays in the hand" {
   // From the entrance, this only bumps into a wall.
   tab.point_at(css("#board"), 7.0, 9.0)
   expect tab.value("Step on show") == "0" and tab.attribute("Step on show", "max") == "8"
+}
+
+fn replaying() -> BrowserTab {
+  tab = open_tab("/")
+  keys(tab, answers[0])
+  tab.reload()
+  tab.click("Replay")
+  tab
+}
+
+fn expect_stillness(tab: BrowserTab) {
+  screen = tab.screen()
+  wait(2s)
+  expect tab.screen() == screen
+}
+
+test "every key of the game stops a replay, even one that can do nothing there" {
+  tab = replaying()
+  tab.press(keyboard.commands[each(0..keyboard.commands.size)].keys)
+  expect_stillness(tab)
+}
+
+test "a press in any room stops a replay" {
+  set_time_limit(120s)
+  tab = replaying()
+  for x in 1..=9 by 2 {
+    for y in 1..=9 by 2 {
+      drag(tab, [(x, y)])
+      expect_stillness(tab)
+      while not tab.is_visible("Replay") { tab.press("z") }
+      tab.click("Replay")
+    }
+  }
 }
 
 test "a cut by key keeps the steps before it, and an Undo outlasts a reload" {
