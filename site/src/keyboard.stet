@@ -24,6 +24,7 @@ pub fn press(event: KeyEvent) {
   if game.is_building { return }
 
   key = @listener.press(event, commands) else return
+  game.replay.stop()
   match key {
     :go(heading) => game.move(heading)
     :earlier => game.scrub(game.play.shown - 1)

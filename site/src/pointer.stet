@@ -30,6 +30,7 @@ fn room_under(event: PointerEvent) -> Spot {
 pub fn press(event: PointerEvent) {
   if event.button != 0 { return }
 
+  game.replay.stop()
   (room, ball) = (room_under(event), game.seen.room())
   @drag = Drag { pointer: event.id, purpose: :draw, room }
   if room == ball {
