@@ -122,6 +122,17 @@ test "a pointer that has been let go draws nothing" {
   expect drawn_cord(tab) == one_step
 }
 
+// When a menu opens during a drag and takes the release, this event is all that the page hears.
+test "a mouse whose release was never heard draws nothing" {
+  tab = open_tab("/")
+  tab.point_at(css("#board"), 5.0, 9.0)
+  tab.pointer_down()
+  tab.point_at(css("#board"), 3.0, 9.0)
+  tab.fire_event(css("#board"), "lostpointercapture")
+  tab.point_at(css("#board"), 5.0, 9.0)
+  expect drawn_cord(tab) == one_step and tab.count(css("#board.dragging")) == 0
+}
+
 test "a touch that's interrupted keeps its cord, and the next one goes on" {
   tab = open_blank_tab()
   tab.add_touch_screen()
