@@ -26,6 +26,7 @@ pub view Board() {
     on.pointermove={pointer.move(event)}
     on.pointerup={pointer.release(event)}
     on.pointercancel={pointer.release(event)}
+    on.lostpointercapture={pointer.release(event)}
   />
 }
 
