@@ -28,3 +28,12 @@ test "the sound stays off once it's turned off" {
   keys(tab, "wne")
   expect tab.attribute("Sound", "aria-pressed") == "false" and heard().is_empty()
 }
+
+test "a step that's taken before the browser allows sound isn't heard later" {
+  tab = open_tab("/")
+  Speaker.is_allowed.answer_next(false)
+  keys(tab, "w")
+  expect heard().is_empty()
+  keys(tab, "ne")
+  expect heard() == [:footstep, :bell]
+}

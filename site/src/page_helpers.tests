@@ -24,5 +24,6 @@ pub fn drawn_cord(tab: BrowserTab) -> Text { tab.attribute(css(".cord"), "d") el
 pub data Silence {}
 
 pub Silence is Speaker {
+  fn is_allowed(self) -> Bool { true }
   fn play(self, _sound: Sound) {}
 }

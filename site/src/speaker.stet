@@ -4,15 +4,22 @@ import browser
 pub type Sound = footstep | bell | jam | fanfare
 
 pub port Speaker {
+  // A browser allows sound only after a click, a key press or a finger that has been lifted. It
+  // holds back whatever is played before then, and lets it all out at once.
+  is_allowed() -> Bool
   play(sound: Sound)
 }
 
-// A browser allows sound only after a click or a key press, so this is made for the first one.
+// This is made for the first sound.
 var context: AudioContext? = none
 
 pub data WebSpeaker {}
 
 pub WebSpeaker is Speaker {
+  fn is_allowed(self) -> Bool {
+    not window.supports("UserActivation") or navigator.user_activation.has_been_active
+  }
+
   fn play(self, sound: Sound) {
     if speaker.context is none and window.supports("AudioContext") {
       speaker.context = AudioContext()
