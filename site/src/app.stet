@@ -13,6 +13,8 @@ import ./timeline { Gauges, Timeline }
 
 with Speaker = WebSpeaker {}
 
+claim never uses Speaker.play except [cues.play]
+
 view Page() {
   var shows_help = false
 

@@ -14,6 +14,8 @@ pub fn toggle_sound() { @sound_setting.set(not @has_sound) }
 pub fn reset() { @rings = 0 }
 
 pub fn play(before: Walk, after: Walk) {
+  claim before Speaker.play(_) { last Speaker.is_allowed() returned true }
+
   if after.length() <= before.length() { return }
 
   has_rung = bells(after) > bells(before)
