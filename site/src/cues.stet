@@ -26,7 +26,7 @@ pub fn play(before: Walk, after: Walk) {
 }
 
 fn sound(which: Sound) {
-  if @has_sound { Speaker.play(which) }
+  if @has_sound and Speaker.is_allowed() { Speaker.play(which) }
 }
 
 fn bells(walk: Walk) -> Int { walk.length() / walk.maze.steps_per_bell }
