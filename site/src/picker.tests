@@ -65,6 +65,15 @@ test "of two tabs on one maze, the cord that changed last is kept, and so is a w
   expect drawn_cord(one) == last and one.texts(css(".unaided")) == ["1"]
 }
 
+test "a step in a tab that was left open doesn't wipe the cord that was drawn in another" {
+  (forgotten, tab) = (open_tab("/?maze=1"), open_tab("/?maze=1"))
+  keys(tab, "wneeen")
+  tab.close()
+  keys(forgotten, "w")
+  forgotten.reload()
+  expect forgotten.texts(css("#step")) == ["Step 7"]
+}
+
 test "a hint still counts after a reload, and in another tab" {
   (one, two) = (open_tab("/?maze=1"), open_tab("/?maze=1"))
   one.click("Hint")
