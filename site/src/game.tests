@@ -277,6 +277,27 @@ test "after any mix of steps, scrubs, cuts and Undos, the screen shows what the 
   play_mix(number, head_start % (answers[number - 1].size + 1), actions)
 }
 
+type Turns = List<(Bool, Action)> where it.size <= 10
+
+test "two tabs on one maze share its cord, and neither can Undo the other's work" (turns: Turns) {
+  set_time_limit(5m)
+  (first, second) = (start(2, 0), start(2, 0))
+  tabs = [first.0, second.0]
+  var sessions = [first.1, second.1]
+  for (is_first, action) in turns {
+    (active, idle) = if is_first { (0, 1) } else { (1, 0) }
+    act(tabs[active], edit sessions[active], action)
+
+    drawn = copy sessions[active].now.route
+    if drawn != sessions[idle].now.route {
+      sessions[idle].redraw(drawn)
+      sessions[idle].undone_to.clear()
+    }
+
+    for i, tab in tabs { expect_screen(tab, sessions[i]) }
+  }
+}
+
 // Few drawn mixes happen to win, or to undo several cuts in a row.
 test "a win can be looked back on, left, reeled in and brought back" {
   set_time_limit(120s)
