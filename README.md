@@ -27,8 +27,8 @@ been tried in Chromium.
 A win says how many gates the cord held open from afar. Those are the gates that would have been in
 the way if none were linked.
 
-The browser keeps each maze's cord and your medals. If two tabs have the same maze open, the cord
-that changed last is the one that's kept.
+The browser keeps each maze's cord and your medals. Two tabs that have the same maze open share its
+cord. *Undo* goes back only to when the maze was opened, or was last changed in another tab.
 
 ## The rules
 

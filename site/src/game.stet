@@ -53,11 +53,24 @@ task follow_address {
 fn open(number: Number, level: Level) {
   @number = number
   @level = level
+  take_up_saved_cord()
+}
+
+live saved_route = progress.visit(@number).route
+
+// A tab that kept its own cord would save it, at its next change, over the other tab's.
+task follow_other_tabs {
+  restart on @saved_route
+
+  if @saved_route != @play.walk.route() { take_up_saved_cord() }
+}
+
+fn take_up_saved_cord() {
   @history.clear()
   cues.reset()
 
   // This is set first so that showing it makes no sound.
-  @play = Play(Walk.along(level.maze, progress.visit(number).route))
+  @play = Play(Walk.along(@level.maze, @saved_route))
   show(@play)
 }
 

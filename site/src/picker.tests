@@ -56,6 +56,7 @@ test "two tabs don't lose each other's progress" {
 test "of two tabs on one maze, the cord that changed last is kept, and so is a win" {
   (one, two) = (open_tab("/?maze=1"), open_tab("/?maze=1"))
   keys(one, answers[0])
+  two.press("r")
   keys(two, "wn")
   last = drawn_cord(two)
 
@@ -72,6 +73,27 @@ test "a step in a tab that was left open doesn't wipe the cord that was drawn in
   keys(forgotten, "w")
   forgotten.reload()
   expect forgotten.texts(css("#step")) == ["Step 7"]
+}
+
+test "a tab that slept through another's changes catches up when it's shown" {
+  tab = open_tab("/?maze=1")
+  tab.hide()
+  tab.store(:local, "cord-and-gates", `{"visits":{"1":{"route":["west"]}}}`, is_heard: false)
+  tab.show()
+  expect tab.texts(css("#step")) == ["Step 1"]
+}
+
+test "a change to another maze leaves this tab's cord and its Undo alone, even if it isn't saved" {
+  tab = open_tab("/?maze=1")
+  keys(tab, "w")
+  tab.set_storage_full(each(false, true))
+  keys(tab, "ne")
+  tab.hide()
+  tab.show()
+  expect tab.texts(css("#step")) == ["Step 3"]
+  tab.set_storage_full(false)
+  keys(open_tab("/?maze=2"), "e")
+  expect tab.texts(css("#step")) == ["Step 3"] and tab.is_enabled("Undo")
 }
 
 test "a hint still counts after a reload, and in another tab" {

@@ -14,6 +14,14 @@ Progress is Json
 
 live saved = storage.slot("cord-and-gates", Progress {})
 
+// A tab that the browser has frozen doesn't hear of what other tabs save.
+task catch_up {
+  loop {
+    await Window.wait_for(["visibilitychange"])
+    @saved.read_again()
+  }
+}
+
 pub fn visit(number: Number) -> Visit { @saved.value.visits.get("{number}") else Visit {} }
 
 // The first maze from this number on that hasn't been solved.
