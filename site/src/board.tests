@@ -34,3 +34,13 @@ test "the ball, the beads and the timeline's marks are where the walk puts them"
   expect tab.attribute(css(".jam"), "style") == "left: 25%; width: 50%;"
   expect tab.attribute(css(".laid:not(.to-come)"), "style") == "width: 62.5%;"
 }
+
+test "a wheel that turns at a bell doesn't shake, though the cord will stop it at the next" {
+  tab = open_tab("/?maze=11")
+  keys(tab, "enwwwn")
+  expect tab.attribute(css(".lane.azure .mark:not(.stuck)[data-tip^='Step 6']"), "data-tip")
+    == "Step 6: swung"
+  expect tab.count(css(".gate.azure.jammed")) == 2
+  expect tab.count(css(".gate.azure.straining")) == 0
+  expect tab.count(css(".gate.jade.straining")) == 2
+}
