@@ -71,6 +71,7 @@ fn expect_screen(tab: BrowserTab, session: Session) {
   expect_cord(tab, session.seen(), session.whole())
   expect_gauges(tab, session.seen())
   expect_timeline(tab, session)
+  expect_straining(tab, session)
 
   has_won = session.whole().has_arrived()
   expect tab.is_visible("Next maze") == has_won
@@ -117,6 +118,17 @@ fn expect_gates(tab: BrowserTab, seen: Model) {
   }
 
   expect tab.count(css(".knot")) == knots
+}
+
+// A gate shakes just when the step on show rang a bell that left it where it was.
+fn expect_straining(tab: BrowserTab, session: Session) {
+  step = session.now.shown
+  (before, after) = (session.at(max(step - 1, 0)), session.seen())
+  has_rung = step > 0 and before.steps_to_bell == 1
+  for i, gate in session.maze.gates {
+    expect tab.count(css(".gate.straining{selector(gate)}"))
+      == if has_rung and after.angles[i] == before.angles[i] { 1 } else { 0 }
+  }
 }
 
 fn cord_path(model: Model) -> Text {
