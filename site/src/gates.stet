@@ -39,6 +39,8 @@ pub view Sweeps(walk: Walk) {
 }
 
 pub view Gates(walk: Walk) {
+  step = walk.length()
+
   for color in walk.maze.colors() {
     if jams.first_wedge(walk, color) is some(gate) { <Wedge walk={walk} gate={gate}/> }
   }
@@ -47,7 +49,7 @@ pub view Gates(walk: Walk) {
     <g
       class="gate {gate.color.name}"
       class.jammed={is_jammed}
-      class.straining={is_jammed and walk.maze.rings_at(walk.length())}
+      class.straining={walk.maze.rings_at(step) and not jams.moved_at(walk, step, gate.color)}
       transform="translate({gate.post.x} {gate.post.y})"
     >
       <g class="leaf" style.rotate="{shapes.degrees(gate, walk.moves(gate.color))}deg">
