@@ -75,7 +75,12 @@ pub data Maze {
   cord_length: Size,
 }
 
-pub fn Maze.center(self) -> Spot { Spot { x: @size, y: @size } }
+pub fn Maze.center(self) -> Spot {
+  // It's midway between the outer walls, which are at 0 and at twice the size.
+  claim result.x == 2 * @size - result.x and result.y == 2 * @size - result.y
+
+  Spot { x: @size, y: @size }
+}
 
 pub fn Maze.contains(self, spot: Spot) -> Bool { 0 < spot.x < 2 * @size and 0 < spot.y < 2 * @size }
 

@@ -114,6 +114,9 @@ pub fn Play.step_in(self, room: Spot) -> Int? {
 pub fn Play.heading_to(self, target: Spot) -> Heading? {
   spec here = @walk.room_at(@shown)
   claim if result is some(heading) { here.offset_to(target, heading) > 0 }
+  claim if result is some(heading) {
+    here.beside(heading).distance(target) < here.distance(target)
+  }
 
   // A drag only goes back along the cord if the pointer is on an earlier part of it.
   claim if result is some(heading)

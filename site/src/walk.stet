@@ -193,6 +193,14 @@ pub fn Walk.along(maze: Maze, route: [Heading]) -> Walk {
   walk
 }
 
+// The other claims take the gates' places from `moves_at`, as the page does. By it, every gate
+// starts where it's drawn, and then stands where each step left it.
+pub proof fn gates_start_as_drawn(walk: Walk, color: Color) {
+  claim walk.moves_at(0, color) == 0
+  claim every i, step in walk.steps { walk.moves_at(i + 1, color) == step.moves.of(color) }
+  claim walk.moves(color) == walk.moves_at(walk.steps.size, color)
+}
+
 // The maze at a step depends only on the way that was taken to it. So shortening the cord brings
 // back the maze exactly as it was, whatever has been drawn and reeled in since.
 pub proof fn same_way_same_maze(a: Walk, b: Walk, step: Size) {
