@@ -39,8 +39,8 @@ These hold for every maze and every walk.
 1. Gates move only at a bell, which falls after exactly every so many steps.
 2. At a bell, all the gates of a color move on once, unless one of them would close on the cord laid
    by then. Then they all stay still. The step that rings the bell counts as laid.
-3. Each move of a gate is a quarter turn. A wheel always goes clockwise, and any other gate goes out
-   its own way and then comes back.
+3. A gate starts where it's drawn, and each move is a quarter turn. A wheel always goes clockwise,
+   and any other gate goes out its own way and then comes back.
 4. No gate ever stands on the cord, and a color that's jammed stays as it is for the rest of the walk.
 5. A step is taken exactly when it goes through a doorway that has no wall or shut gate, into a room
    that the walk hasn't been in, with cord to spare and the center not yet reached.
@@ -51,18 +51,20 @@ These hold for every maze and every walk.
    back from the end shortens the cord by one. Any other move along the cord keeps all of it.
    Walking off keeps the steps up to the one on show, and adds the new one. A move that's refused
    changes nothing, and names something that really is in the way.
-9. A drag only picks a way that leads toward the pointer, and only goes back if the pointer is on an
-   earlier part of the cord. That it picks a way at all, and which, is only tested.
+9. A drag that draws only picks a way that leads toward the pointer, and only goes back if the
+   pointer is on an earlier part of the cord. That it picks a way at all, and which, is only tested.
+   So is whether a drag draws or scrubs.
 10. Following a walk's route again in the same maze gives the same cord and gates at every step. Any
     other route is followed up to the first step that the rules refuse. Keeping the route in the
     browser, and finding the same maze again, are only tested.
 11. The game knows exactly whether a color is jammed and since which step, and the gate that it
     blames is one that the cord wedges. That it blames the earliest is only tested.
 12. In a maze that the builder makes, no gate swings into a wall.
+13. No sound is played unless the speaker has just said that the browser allows it. Nothing checks
+    that its answer is right.
 
-The proofs stop at these values. None covers the page's state, which passes them around, or what's
+The proofs stop there. None covers the page's state, which passes these values around, or what's
 drawn from them. They say nothing about a call that panics, as one would on a coordinate near 2^63.
-They also take the center's place from the same code as the game does, so that's only tested.
 
 ### Only tested
 
@@ -71,23 +73,25 @@ game's code.
 
 - **The screen.** After each move of a drawn mix of steps, scrubs, cuts, Undos, hints and reloads,
   the gates, locks, knots, cord, gauges, lanes and buttons are compared with the model. Four longer
-  mixes in Chromium add drags and taps, and read back the angles of the gates themselves.
+  mixes in Chromium add drags and taps, and read back the angles of the gates themselves. Other mixes
+  take turns in two tabs, or drag to and fro along the cord, which has to stay whole.
 - **The puzzles.** Each maze has exactly one way through, which takes all of the cord. From the
   second on, a gate would shut that way if the gates weren't linked. No two gates share a doorway,
   and none swings into a wall. This is checked on every chamber, and on about 200 drawn numbers,
   each of which has to be built within 40 tries. Nothing proves that the builder always finds a maze.
 - **Each number keeps its maze.** Six whole mazes are pinned in published.tests, with at least one
   from each recipe, and the page has to open them by their links. A fingerprint covers the chambers,
-  mazes 13 to 212 and the last twenty. A change that altered only a rare maze could get past these.
+  mazes 13 to 212, the last twenty, and two at the limit of the builder's search. A change that
+  altered only a rare maze could get past these.
 - **The rest:** the solver, against trying every walk, what the page says, the pointer and the keys,
   medals, and saving, also from two tabs. The tests see which sound is asked for, but not how it sounds.
 
 ### Checked as it runs
 
 The builder accepts a maze only once its solver has found just one way through, and it estimates
-that the way holds a gate open from afar. That estimate can misjudge a wheel. So every maze of the
-one recipe with wheels was judged once by the model, outside the tests. All were built, with one way
-through that needs the links.
+that the way holds a gate open from afar. That estimate can misjudge a wheel. So every numbered
+maze was judged once by the model, outside the tests. All were built within 35 tries, with one way
+through that a gate would shut if the gates weren't linked.
 
 ### Choices
 
