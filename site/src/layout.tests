@@ -1,6 +1,9 @@
 // Measures the page in Chromium, in windows of many sizes.
+import random
 import test_tabs { BoundingBox, BrowserTab, becomes_true, css, open_tab }
-import ./page_helpers { Silence, drag, drawn_cord }
+import ./helpers { answers }
+import ./page_helpers { Silence, drag, drawn_cord, keys }
+import ./published { published }
 import ./speaker { Speaker }
 
 with test_tabs, Speaker = Silence {}
@@ -52,5 +55,85 @@ test "sideways, the board stays in view of Undo, and turning the phone keeps the
       expect tab.texts(css("#step")) == ["Step {step}"] and tab.screen() == screen
       expect tab.attribute(css(if step == 7 { ".cord" } else { ".cord-to-come" }), "d") == cord
     }
+  }
+}
+
+// All that there is to read or to press, apart from the board.
+const parts = "h1, h2, .medal, button, .button, .lesson, .story, dt, dd, .name, .track, .lane"
+
+fn expect_apart(boxes: [BoundingBox]) {
+  for i, box in boxes { expect not boxes[..i].any(other => other.overlaps(box)) }
+}
+
+// Scrolls from the top to the bottom and back, and each part has to come wholly into view on the
+// way.
+fn expect_sideways_layout(tab: BrowserTab, width: Int, height: Int) {
+  tab.resize(width, height)
+  expect_first_screen(tab, width, height)
+  expect not tab.overflows_horizontally(css("html, .tools, .tools > *, .name"))
+  expect_apart(tab.bounding_boxes(css(".chime, .mark")))
+
+  var unseen = List.filled_by(tab.count(css(parts)), i => i)
+  for _ in 0..5 {
+    (board, boxes) = (tab.bounding_box(css("#board")), tab.bounding_boxes(css(parts)))
+    expect is_in_window(board, width, height) and board.height >= 0.7 * F64(height)
+    expect_apart(boxes + [board])
+    unseen.retain(i => not is_in_window(boxes[i], width, height))
+    if unseen.is_empty() { break }
+    tab.scroll_by(css("#board"), 0.0, 150.0)
+  }
+
+  expect unseen == []
+  tab.scroll_by(css("#board"), 0.0, -1000.0)
+}
+
+// Chromium is slow, so each maze gets the corners of the range, and other windows drawn for it.
+test "in any sideways window, the board stays in view, and the rest can be reached beside it" {
+  set_time_limit(5m)
+  mazes = List.filled_by(answers.size, i => (i + 1, answers[i]))
+    + published.map(it => (Int(it.number), it.answer))
+  (number, answer) = mazes[each(0..mazes.size)]
+  tab = open_maze(number)
+  var rng = random.new(number)
+
+  // The lanes and the buttons are at their fullest after a win.
+  for leg in [answer[..answer.size - 1], answer[answer.size - 1..]] {
+    keys(tab, leg)
+    for (width, height) in [(568, 320), (568, 430), (932, 320), (932, 430)] {
+      expect_sideways_layout(tab, width, height)
+    }
+
+    for _ in 0..2 {
+      expect_sideways_layout(tab, 568 + rng.below(365), 320 + rng.below(111))
+    }
+  }
+}
+
+test "a maze that's picked from the foot of a sideways page opens on its first screen" {
+  tab = open_maze(1)
+  tab.resize(568, 320)
+  tab.click("12. The House of Asterion")
+  expect_first_screen(tab, 568, 320)
+}
+
+test "an upright phone has the board across its width, between the lesson and the gauges" {
+  tab = open_maze(12)
+  for (width, height) in [(320, 568), (375, 667), (430, 932)] {
+    tab.resize(width, height)
+    expect tab.bounding_box(css("#board")).width == F64(width - 24)
+    tops = ["nav", "h2", ".lesson", "#board", ".gauges", ".story", ".tools", ".timeline"].map(
+      part => tab.bounding_box(css(part)).y
+    )
+    expect every i in 1..tops.size { tops[i - 1] < tops[i] }
+  }
+}
+
+test "a desktop has the list of mazes on top, and the panel beside the board" {
+  tab = open_maze(12)
+  for (width, height, side) in [(1280, 800, 688.0), (1024, 768, 520.0), (1280, 420, 352.0)] {
+    tab.resize(width, height)
+    (board, panel) = (tab.bounding_box(css("#board")), tab.bounding_box(css("aside")))
+    expect board.width == side and panel.x == board.x + side + 40.0
+    expect tab.bounding_box(css("nav")).y < board.y
   }
 }
