@@ -30,6 +30,10 @@ the way if none were linked.
 The browser keeps each maze's cord and your medals. Two tabs that have the same maze open share its
 cord. *Undo* goes back only to when the maze was opened, or was last changed in another tab.
 
+On a phone held sideways, the whole board stays in view, and the rest scrolls in a column beside it.
+That begins with the gauges and the slider, and ends with the lesson and the list of mazes. Any
+window that's 500 to 960 px wide and at most 450 px high is laid out this way.
+
 ## The rules
 
 ### Proved
@@ -75,6 +79,10 @@ game's code.
   the gates, locks, knots, cord, gauges, lanes and buttons are compared with the model. Four longer
   mixes in Chromium add drags and taps, and read back the angles of the gates themselves. Other mixes
   take turns in two tabs, or drag to and fro along the cord, which has to stay whole.
+- **The layout.** Every chamber and six numbered mazes are measured in Chromium, in windows 568 to
+  932 px wide and 320 to 430 px high: the four extremes, and others that are drawn. The board stays
+  in view at 70% of the window's height or more, the gauges and the slider need no scrolling, the
+  rest can be reached, and nothing overlaps. No real phone has been tried.
 - **The puzzles.** Each maze has exactly one way through, which takes all of the cord. From the
   second on, a gate would shut that way if the gates weren't linked. No two gates share a doorway,
   and none swings into a wall. This is checked on every chamber, and on about 200 drawn numbers,

@@ -77,6 +77,30 @@ dl.keys { display: grid; grid-template-columns: repeat(auto-fill, minmax(13rem, 
   aside .timeline { order: 1 }
 }
 
+/* On a phone held sideways the board stays put, and everything else scrolls in a column beside it.
+   What's needed for each move comes first, and the lesson and the list of mazes come last. */
+@media (min-width: 500px) and (max-width: 960px) and (max-height: 450px) {
+  .page {
+    --board: min(100dvh - 1rem, 100vw - 16.25rem);
+    grid-template-rows: 1fr auto;
+    padding-left: calc(var(--board) + .5rem);
+  }
+
+  .table { position: fixed; top: calc(50dvh - var(--board) / 2); left: .5rem; width: var(--board) }
+
+  /* A filter would fix the board to <main>, and not to the window. */
+  main[inert] { filter: none }
+
+  main { grid-template-columns: minmax(0, 1fr); align-content: start; gap: .5rem; padding: .5rem .75rem .75rem }
+  aside, aside hgroup { display: contents }
+  aside h2 { font-size: 1.25rem }
+  aside .timeline { order: 0 }
+  aside .lesson { order: 1; margin-top: .2rem; font-size: .875rem; line-height: 1.35 }
+
+  .top { order: 1; gap: .25rem; margin: 0 .75rem; padding: .4rem 0 0; border-top: 1px solid var(--line); border-bottom: 0 }
+  .top h1 { flex: 1; font-size: 1rem }
+}
+
 @media (prefers-reduced-motion: reduce) {
   *, *::before, *::after { animation-duration: 0s !important; transition-duration: 0s !important }
 }

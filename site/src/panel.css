@@ -11,3 +11,11 @@
   .tools { gap: .35rem }
   .tools > * { gap: .25rem; padding-inline: .25rem; font-size: .8125rem }
 }
+
+/* A phone held sideways, as in style.css. */
+@media (min-width: 500px) and (max-width: 960px) and (max-height: 450px) {
+  .story { min-height: 3.75em; margin: 0; font-size: .9375rem; line-height: 1.25 }
+  .tools { gap: .25rem }
+  .tools > * { gap: .25rem; padding-inline: .25rem; font-size: .75rem }
+  .tools > button { flex-direction: column; gap: 0; padding-block: 0 }
+}

@@ -25,3 +25,10 @@ nav { display: flex; align-items: center; gap: .4rem }
   .medal { flex: 0 1 2rem; min-width: 0; height: auto; aspect-ratio: 1; font-size: .75rem }
   .medal[aria-current] { box-shadow: 0 0 0 2px var(--cord) }
 }
+
+/* A phone held sideways, as in style.css. */
+@media (min-width: 500px) and (max-width: 960px) and (max-height: 450px) {
+  nav { order: 1; flex-wrap: wrap; justify-content: start; width: 100%; gap: .25rem; padding: .2rem 0 .75rem }
+  .medal { flex: none; width: 1.8rem; height: 1.8rem; font-size: .75rem }
+  .medal[aria-current] { box-shadow: 0 0 0 2px var(--cord) }
+}

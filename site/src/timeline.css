@@ -89,3 +89,16 @@
   .gauges div { display: flex; align-items: baseline; gap: .5rem }
   .gauges b { font-size: 1.4rem }
 }
+
+/* A phone held sideways, as in style.css. */
+@media (min-width: 500px) and (max-width: 960px) and (max-height: 450px) {
+  .gauges { justify-content: start; gap: 2rem }
+  .gauges div { display: block }
+  .gauges b { font-size: 1.4rem }
+  .timeline { grid-template-columns: 3.9rem 1fr; gap: 0 .6rem; padding: 1rem 1rem .35rem .5rem }
+  .lane { height: 1.35rem }
+
+  /* The closest bells are those of chamber 12, at every 3 of its 34 steps. */
+  .track .chime, .lane .mark { max-width: 8.5%; height: auto; aspect-ratio: 1 }
+  .lane .mark :global(svg) { position: absolute; width: 70%; height: 70% }
+}
