@@ -30,6 +30,12 @@ the way if none were linked.
 The browser keeps each maze's cord and your medals. Two tabs that have the same maze open share its
 cord. *Undo* goes back only to when the maze was opened, or was last changed in another tab.
 
+A maze whose saved entry can't be read counts as never played, and the entry is dropped at the next
+save. Every other maze keeps its cord, its medal and whether it had a hint. If a maze has two entries,
+the last that can be read counts. A save that isn't JSON, or whose `visits` isn't an object, can't be
+read at all. The game then starts afresh, and copies that text to `cord-and-gates.unread` when it
+next saves.
+
 On a phone held sideways, the whole board stays in view, and the rest scrolls in a column beside it.
 That begins with the gauges and the slider, and ends with the lesson and the list of mazes. Any
 window that's 500 to 960 px wide and at most 450 px high is laid out this way.
@@ -91,6 +97,8 @@ game's code.
   from each recipe, and the page has to open them by their links. A fingerprint covers the chambers,
   mazes 13 to 212, the last twenty, and two at the limit of the builder's search. A change that
   altered only a rare maze could get past these.
+- **Damaged saves.** Drawn saves mix whole entries with damaged ones. The whole ones have to outlast
+  a move and a reload, and show in a second tab.
 - **The rest:** the solver, against trying every walk, what the page says, the pointer and the keys,
   medals, and saving, also from two tabs. The tests see which sound is asked for, but not how it sounds.
 

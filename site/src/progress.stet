@@ -12,7 +12,23 @@ Visit is Json
 data Progress { visits: Map<Text, Visit> = Map() }
 Progress is Json
 
-live saved = storage.slot("cord-and-gates", Progress {})
+live saved = storage.slot("cord-and-gates", Progress {}, from_text: read_progress)
+
+fn read_progress(text: Str) -> Progress? { json.try_decode<Progress>(text) else salvage(text) }
+
+// Keeps each entry that can be read by itself, so that a damaged one costs no other maze anything.
+fn salvage(text: Str) -> Progress? {
+  // Without these, a repeated name or deep nesting in one entry would fail the whole save.
+  options = json.Options { allow_duplicates: true, keep_deeper_raw: true }
+  save = json.parse_with(text, options) catch _ { return none }
+
+  var progress = Progress {}
+  for entry in try save.at("visits").as_object() {
+    progress.visits[entry.name] = entry.value.decode<Visit>() catch _ { continue }
+  }
+
+  progress
+}
 
 // A tab that the browser has frozen doesn't hear of what other tabs save.
 task catch_up {

@@ -18,7 +18,14 @@ fn standing(tab: BrowserTab) -> (Text, List<Text>, List<Text>) {
 }
 
 test "a damaged entry costs no other maze its cord or its medal" {
-  entry = each(`{"route":["sideways"]}`, "7", "null", `{"is_solved":"yes"}`)
+  entry = each(
+    `{"route":["sideways"]}`,
+    "7",
+    "null",
+    `{"is_solved":"yes"}`,
+    `{"route":[],"route":[]}`,
+    "[".repeat(20_000) + "]".repeat(20_000),
+  )
   others = `"1":{"is_solved":true},"2":{"route":["east","east"]}`
   tab = open_with(`{"visits":{` + others + `,"3":` + entry + "}}", 2)
   expect standing(tab) == ("Step 2", ["1"], ["1"])
