@@ -116,6 +116,22 @@ test "a maze that's picked from the foot of a sideways page opens on its first s
   expect_first_screen(tab, 568, 320)
 }
 
+test "all five buttons of a won maze can be read whole, and Next maze is the largest" {
+  tab = open_maze(2)
+  keys(tab, answers[1])
+  for (width, height) in [(360, 740), (568, 320), (320, 568), (700, 600), (1280, 800)] {
+    tab.resize(width, height)
+    boxes = tab.bounding_boxes(css(".tools > *"))
+    expect boxes.size == 5 and boxes[..4].all(box => box.width < boxes[4].width)
+    expect not tab.overflows_horizontally(css("html, .tools, .tools > *"))
+    expect_apart(boxes)
+    for label in ["Undo", "Cut here", "Start over", "Replay", "Next maze"] {
+      tab.hover(label)
+      expect is_in_window(tab.bounding_box(label), width, height)
+    }
+  }
+}
+
 test "an upright phone has the board across its width, between the lesson and the gauges" {
   tab = open_maze(12)
   for (width, height) in [(320, 568), (375, 667), (430, 932)] {

@@ -70,6 +70,34 @@ test "every chamber can be won, and each leads to the next" {
   expect tab.count(css(".unaided")) == 12 and tab.address() == "/?maze=13"
 }
 
+fn tools(tab: BrowserTab) -> List<Text> { tab.texts(css(".tools > *")) }
+
+test "a win keeps Undo, which takes back the last step and leaves the medal" {
+  tab = open_tab("/?maze=2")
+  keys(tab, "eenwnnws")
+  expect tools(tab) == ["Undo", "Cut here", "Start over", "Replay", "Next maze"]
+  expect tab.is_enabled("Undo") and tab.is_disabled("Cut here")
+  expect tab.texts(css(".primary")) == ["Next maze"]
+
+  tab.click("Undo")
+  expect tab.attribute("Step on show", "max") == "7"
+  expect tools(tab) == ["Undo", "Cut here", "Start over", "Hint"]
+  expect tab.texts(css(".unaided")) == ["2"]
+}
+
+test "a win keeps Cut here, and Undo brings the win back" {
+  tab = open_tab("/?maze=2")
+  keys(tab, "eenwnnws")
+  tab.type("Step on show", "5")
+  tab.click("Cut here")
+  expect tab.attribute("Step on show", "max") == "5" and tab.texts(css("#cord-left")) == ["3 of 8"]
+  expect tab.texts(css(".unaided")) == ["2"] and not tab.is_visible("Next maze")
+
+  tab.click("Undo")
+  expect tab.attribute("Step on show", "max") == "8" and tab.texts(css("#step")) == ["Step 5"]
+  expect tab.texts(css(".unaided")) == ["2"] and tab.is_visible("Next maze")
+}
+
 test "the replay walks the cord again, and says what it held open" {
   tab = open_tab("/?maze=2")
   keys(tab, answers[1])
