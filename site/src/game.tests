@@ -74,11 +74,10 @@ fn expect_screen(tab: BrowserTab, session: Session) {
   expect_straining(tab, session)
 
   has_won = session.whole().has_arrived()
-  expect tab.is_visible("Next maze") == has_won
-  if not has_won {
-    expect tab.is_disabled("Undo") == session.undone_to.is_empty()
-    expect tab.is_disabled("Cut here") == (session.now.shown == session.now.route.size)
-  }
+  expect tab.texts(css(".tools > *")).join(", ")
+    == "Undo, Cut here, Start over, {if has_won { "Replay, Next maze" } else { "Hint" }}"
+  expect tab.is_disabled("Undo") == session.undone_to.is_empty()
+  expect tab.is_disabled("Cut here") == (session.now.shown == session.now.route.size)
 }
 
 // The gates' leaves and the ball are placed by styles, which only Chromium can read back.
@@ -199,6 +198,8 @@ type Action =
   | cut
   | start_over
   | undo
+  | click_cut
+  | click_undo
   | hint
   | reload
 
@@ -239,6 +240,14 @@ fn act(tab: BrowserTab, edit session: Session, action: Action) {
     }
     :undo => {
       tab.press("z")
+      session.undo()
+    }
+    :click_cut => {
+      if tab.is_enabled("Cut here") { tab.click("Cut here") }
+      session.cut(session.now.shown)
+    }
+    :click_undo => {
+      if tab.is_enabled("Undo") { tab.click("Undo") }
       session.undo()
     }
     :hint => {
@@ -318,6 +327,19 @@ test "a win can be looked back on, left, reeled in and brought back" {
     :undo, :undo, :undo, :undo, :slide(25), :arrow(:east), :arrow(:west), :slide(12), :reload,
     :undo,
   ])
+}
+
+test "at any step of a won maze, the buttons do what their keys do, and leave the medal" {
+  set_time_limit(120s)
+  (tab, started) = start(2, answers[1].size)
+  var session = started
+  if each(false, true) { act(tab, edit session, :reload) }
+  act(tab, edit session, :slide(u8(each(0..=8))))
+  for action in [each(Action.click_cut, Action.click_undo), :click_undo] {
+    act(tab, edit session, action)
+    expect_screen(tab, session)
+    expect tab.texts(css(".unaided")) == ["2"]
+  }
 }
 
 fn act_at_random(tab: BrowserTab, edit session: Session, edit rng: Rng) {
