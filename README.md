@@ -25,7 +25,8 @@ been tried in Chromium.
   is gold if you first solved it without a hint.
 
 A win says how many gates the cord held open from afar. Those are the gates that would have been in
-the way if none were linked.
+the way if none were linked. A won maze keeps *Undo*, *Cut here* and *Start over*, which never
+change a medal, and has *Replay* and *Next maze* in place of *Hint*.
 
 The browser keeps each maze's cord and your medals. Two tabs that have the same maze open share its
 cord. *Undo* goes back only to when the maze was opened, or was last changed in another tab.

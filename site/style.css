@@ -91,7 +91,7 @@ dl.keys { display: grid; grid-template-columns: repeat(auto-fill, minmax(13rem, 
   /* A filter would fix the board to <main>, and not to the window. */
   main[inert] { filter: none }
 
-  main { grid-template-columns: minmax(0, 1fr); align-content: start; gap: .5rem; padding: .5rem .75rem .75rem }
+  main { grid-template-columns: minmax(0, 1fr); align-content: start; gap: .375rem; padding: .5rem .75rem .75rem }
   aside, aside hgroup { display: contents }
   aside h2 { font-size: 1.25rem }
   aside .timeline { order: 0 }

@@ -125,10 +125,9 @@ test "all five buttons of a won maze can be read whole, and Next maze is the lar
     expect boxes.size == 5 and boxes[..4].all(box => box.width < boxes[4].width)
     expect not tab.overflows_horizontally(css("html, .tools, .tools > *"))
     expect_apart(boxes)
-    for label in ["Undo", "Cut here", "Start over", "Replay", "Next maze"] {
-      tab.hover(label)
-      expect is_in_window(tab.bounding_box(label), width, height)
-    }
+
+    tab.scroll_by("Next maze", 0.0, boxes[4].y - F64(height) / 2.0)
+    expect tab.bounding_boxes(css(".tools > *")).all(box => is_in_window(box, width, height))
   }
 }
 

@@ -3,8 +3,9 @@
 
 .story.won { color: var(--bell) }
 
-.tools { display: grid; grid-auto-flow: column; gap: .5rem }
-.tools > * { height: 2.6rem; padding-inline: .6rem }
+.tools { display: flex; flex-wrap: wrap; gap: .5rem }
+.tools > * { flex: auto; height: 2.6rem; padding-inline: .6rem }
+.tools > .primary { width: 100% }
 
 @media (max-width: 42rem), (max-width: 56rem) and (orientation: portrait) {
   .story { margin: -.75rem 0; font-size: 1rem }
@@ -16,6 +17,6 @@
 @media (min-width: 500px) and (max-width: 960px) and (max-height: 450px) {
   .story { min-height: 3.75em; margin: 0; font-size: .9375rem; line-height: 1.25 }
   .tools { gap: .25rem }
-  .tools > * { gap: .25rem; padding-inline: .25rem; font-size: .75rem }
+  .tools > * { height: 2.3rem; gap: .25rem; padding-inline: .25rem; font-size: .75rem }
   .tools > button { flex-direction: column; gap: 0; padding-block: 0 }
 }

@@ -5,10 +5,6 @@ import ./levels { Number }
 
 pub view Controls() {
   <p class="story" class.won={game.seen.has_arrived()} role="status">{game.status}</p>
-  if game.play.walk.has_arrived() { <Onward/> } else { <Tools/> }
-}
-
-view Tools() {
   <div class="tools">
     <button disabled={not game.can_undo} on.click={game.undo()}>
       <Icon name={icons.undo_2}/>"Undo"
@@ -16,27 +12,24 @@ view Tools() {
     <button disabled={not game.play.is_looking_back()} on.click={cut(game.play.shown)}>
       <Icon name={icons.scissors}/>"Cut here"
     </button>
-    <StartOver/>
-    <button on.click={game.give_hint()}><Icon name={icons.lightbulb}/>"Hint"</button>
-  </div>
-}
-
-view Onward() {
-  <div class="tools">
-    <StartOver/>
-    <button on.click={game.replay()}><Icon name={icons.play}/>"Replay"</button>
-    if Number.of(game.number + 1) is some(next) {
-      <a class="button primary" href="?maze={next}">
-        "Next maze"<Icon name={icons.arrow_right}/>
-      </a>
+    <button disabled={game.play.walk.length() == 0} on.click={cut(0)}>
+      <Icon name={icons.rotate_ccw}/>"Start over"
+    </button>
+    if game.play.walk.has_arrived() {
+      <Onward/>
+    } else {
+      <button on.click={game.give_hint()}><Icon name={icons.lightbulb}/>"Hint"</button>
     }
   </div>
 }
 
-view StartOver() {
-  <button disabled={game.play.walk.length() == 0} on.click={cut(0)}>
-    <Icon name={icons.rotate_ccw}/>"Start over"
-  </button>
+view Onward() {
+  <button on.click={game.replay()}><Icon name={icons.play}/>"Replay"</button>
+  if Number.of(game.number + 1) is some(next) {
+    <a class="button primary" href="?maze={next}">
+      "Next maze"<Icon name={icons.arrow_right}/>
+    </a>
+  }
 }
 
 // A cut disables the button that made it, which would leave the focus with nowhere to be.
