@@ -70,6 +70,11 @@ test "every chamber can be won, and each leads to the next" {
   expect tab.count(css(".unaided")) == 12 and tab.address() == "/?maze=13"
 }
 
+test "chamber 12 calls itself the last chamber, since more mazes follow it" {
+  expect open_tab("/?maze=12").texts(css(".lesson"))
+    == ["This is the last chamber, and it has everything that you've met on the way."]
+}
+
 fn tools(tab: BrowserTab) -> List<Text> { tab.texts(css(".tools > *")) }
 
 test "a win keeps Undo, which takes back the last step and leaves the medal" {
