@@ -227,7 +227,7 @@ pub const chambers: List<Level> = [
   },
   Level {
     title: "The House of Asterion",
-    lesson: "This is the last maze, and it has everything that you've met on the way.",
+    lesson: "This is the last chamber, and it has everything that you've met on the way.",
     maze: drawn(3, 34, """
       +-+-+-+-+-+-+-+-+-+
       |   #   |   |     |
