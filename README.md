@@ -29,13 +29,13 @@ the way if none were linked. A won maze keeps *Undo*, *Cut here* and *Start over
 change a medal, and has *Replay* and *Next maze* in place of *Hint*.
 
 The browser keeps each maze's cord and your medals. Two tabs that have the same maze open share its
-cord. *Undo* goes back only to when the maze was opened, or was last changed in another tab.
+cord. *Undo* doesn't outlast a reload, a change of maze, or a change to the cord in another tab.
 
 A maze whose saved entry can't be read counts as never played, and the entry is dropped at the next
-save. Every other maze keeps its cord, its medal and whether it had a hint. If a maze has two entries,
-the last that can be read counts. A save that isn't JSON, or whose `visits` isn't an object, can't be
-read at all. The game then starts afresh, and copies that text to `cord-and-gates.unread` when it
-next saves.
+save. Every other maze keeps its cord, its medal and whether it had a hint. If a maze has two
+entries, the last that can be read counts. A save that isn't JSON, or whose `visits` isn't an
+object, can't be read at all. The game then opens afresh, and copies that text to
+`cord-and-gates.unread` when it next saves.
 
 On a phone held sideways, the whole board stays in view, and the rest scrolls in a column beside it.
 That begins with the gauges and the slider, and ends with the lesson and the list of mazes. Any
@@ -91,7 +91,7 @@ game's code.
   in view at 70% of the window's height or more, the gauges and the slider need no scrolling, the
   rest can be reached, and nothing overlaps. No real phone has been tried.
 - **The puzzles.** Each maze has exactly one way through, which takes all of the cord. From the
-  second on, a gate would shut that way if the gates weren't linked. No two gates share a doorway,
+  second on, it needs the links, as defined under Choices. No two gates share a doorway,
   and none swings into a wall. This is checked on every chamber, and on about 200 drawn numbers,
   each of which has to be built within 40 tries. Nothing proves that the builder always finds a maze.
 - **Each number keeps its maze.** Six whole mazes are pinned in published.tests, with at least one
@@ -108,13 +108,17 @@ game's code.
 The builder accepts a maze only once its solver has found just one way through, and it estimates
 that the way holds a gate open from afar. That estimate can misjudge a wheel. So every numbered
 maze was judged once by the model, outside the tests. All were built within 35 tries, with one way
-through that a gate would shut if the gates weren't linked.
+through that a gate would shut if the gates weren't linked. The builder keeps its inexact estimate,
+since each number must keep its maze.
 
 ### Choices
 
 The brief left some things open, and these are the choices made. The cord can't enter a room twice,
 so each room on it is one moment to scrub to. It's exactly as long as the answer. Only cord in the
 doorway that a gate is about to shut jams it, and a gate swings over any that merely lies nearby.
+
+A maze *needs the links* when its one way through would be shut without them. Some other way may
+then open, and that's fine.
 
 ## The code
 
