@@ -3,7 +3,7 @@
 A puzzle in a maze that rearranges at every bell. Walk to the center on a limited cord. A gate that
 would close on the cord sticks, and so does every gate of its color, so an early detour can hold a
 distant door open. Twelve chambers teach the game, and after them each number builds a new maze, at
-an address that you can share, such as `/?maze=40`.
+an address that you can share, such as `/?maze=40`. In the workshop you can make your own.
 
 It's a page of HTML and SVG, written in Stet. Stet's pages are experimental, and this one has only
 been tried in Chromium.
@@ -40,6 +40,28 @@ object, can't be read at all. The game then opens afresh, and copies that text t
 On a phone held sideways, the whole board stays in view, and the rest scrolls in a column beside it.
 That begins with the gauges and the slider, and ends with the lesson and the list of mazes. Any
 window that's 500 to 960 px wide and at most 450 px high is laid out this way.
+
+## The workshop
+
+*Workshop*, at the top of every maze, shows your one draft, which outlasts a reload. *New* starts an
+empty one of 5, 7 or 9 rooms a side, and a won maze's *Edit a copy* replaces it with that maze and
+its title. Rooms are named by column and row, and a post by the room above it and to its left.
+
+- **Edit** the inner walls, the gates, the entrance, the bell and the title. Hanging a gate takes
+  down the walls in its doorways. A wall in a gate's doorway, or two gates that share a doorway, is
+  refused with the reason, and changes nothing.
+- **Undo** takes back each change, including *New* and *Edit a copy*, until a reload.
+- **The verdict** counts the shortest ways of up to 40 steps: one, more than one, or none. At a fixed
+  limit it says "Too open to judge" instead. *Show the way* draws one way or two, and isn't a hint.
+- **Play** and **Copy link** need a verdict of one way, and the cord is as long as that way. The link
+  holds the whole maze and its title. One that's damaged, or whose maze hasn't just one way, is
+  refused and saves nothing.
+- **The shelf** lists each made maze that you've opened, last opened first, with its latest title
+  and its medal.
+
+A made maze plays like any other, but has no *Next maze*. Its cord and medal are shared by every
+title of the same maze, and never with a chamber or a numbered maze. Damage to the saved draft, or to
+one entry of the shelf, costs nothing else.
 
 ## The rules
 
