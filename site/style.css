@@ -86,7 +86,8 @@ dl.keys { display: grid; grid-template-columns: repeat(auto-fill, minmax(13rem, 
     padding-left: calc(var(--board) + .5rem);
   }
 
-  .table { position: fixed; top: calc(50dvh - var(--board) / 2); left: .5rem; width: var(--board) }
+  /* The fixed board is painted last, so a shadow would fall on the buttons beside it. */
+  .table { position: fixed; top: calc(50dvh - var(--board) / 2); left: .5rem; width: var(--board); box-shadow: none }
 
   /* A filter would fix the board to <main>, and not to the window. */
   main[inert] { filter: none }

@@ -46,6 +46,7 @@
 .reach input::-webkit-slider-runnable-track { height: auto; background: none }
 .reach input::-moz-range-track { background: none }
 
+/* The look fills a thumb with an inset shadow, which would hide its background. */
 .reach input::-webkit-slider-thumb {
   appearance: none;
   width: 1.4rem;
@@ -54,6 +55,7 @@
   border: 3px solid var(--parchment);
   border-radius: 50%;
   background: var(--cord);
+  box-shadow: none;
 }
 
 .reach input::-moz-range-thumb {
@@ -63,6 +65,7 @@
   border: 3px solid var(--parchment);
   border-radius: 50%;
   background: var(--cord);
+  box-shadow: none;
 }
 
 .jam { min-width: .4rem; height: .4rem; border-radius: .2rem; background: var(--paint) }
