@@ -4,6 +4,10 @@
 // has two even ones, and a doorway, which lies between two rooms, has one of each.
 pub data Spot { x: Int, y: Int }
 
+pub fn Spot.is_post(self) -> Bool { @x % 2 == 0 and @y % 2 == 0 }
+
+pub fn Spot.is_doorway(self) -> Bool { (@x % 2 == 0) != (@y % 2 == 0) }
+
 // These are in clockwise order.
 pub table Heading | dx: Int | dy: Int {
   north           | 0       | -1
