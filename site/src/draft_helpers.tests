@@ -19,7 +19,10 @@ pub fn post_of(name: Str) -> Spot { Spot { x: room(name).x + 1, y: room(name).y 
 // A new draft, with walls such as "C3-C4 C3-B3".
 pub fn walled(size: Side, walls: Str) -> Draft {
   var draft = Draft(size)
-  for names in walls.words() { draft.toggle_wall(between(names)) catch _ { panic("no gates") } }
+  for names in walls.words() {
+    draft.toggle_wall(between(names)) catch _ { panic("no gates") }
+  }
+
   draft
 }
 
@@ -40,7 +43,9 @@ pub fn spiral() -> Draft {
 
   var draft = Draft(7)
   for doorway in inner_doorways(7) {
-    if not passage.has(doorway) { draft.toggle_wall(doorway) catch _ { panic("no gates") } }
+    if not passage.has(doorway) {
+      draft.toggle_wall(doorway) catch _ { panic("no gates") }
+    }
   }
 
   draft.set_bell(2)
@@ -53,9 +58,12 @@ pub const hopeless_walls = "E5-E4 E5-D5 E5-F5 E6-D6 E6-E7"
 // The way in needs both of a gate's doorways, and there are countless walks that fail to take it.
 pub fn hopeless() -> Draft {
   var draft = walled(9, hopeless_walls)
-  draft.hang(
-    Gate { post: post_of("E5"), color: :gold, start: :west, motion: :swings_counterclockwise }
-  ) catch _ {
+  draft.hang(Gate {
+    post: post_of("E5"),
+    color: :gold,
+    start: :west,
+    motion: :swings_counterclockwise,
+  }) catch _ {
     panic("no other gates")
   }
 
@@ -85,6 +93,9 @@ pub fn apply(edit draft: Draft, change: Change) {
 // Makes each of the changes that isn't refused.
 pub fn changed(start: Draft, changes: [Change]) -> Draft {
   var draft = copy start
-  for change in changes { apply(edit draft, change) catch _ {} }
+  for change in changes {
+    apply(edit draft, change) catch _ {}
+  }
+
   draft
 }
