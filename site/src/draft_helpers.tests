@@ -1,6 +1,6 @@
 // Drafts for tests, with rooms named as players name them. A1 is at the top left.
 import ./chambers { chambers }
-import ./draft { Draft, Period, Side, inner_doorways, inner_posts }
+import ./draft { Draft, Period, Side, Title, inner_doorways, inner_posts }
 import ./grid { Heading, Spot }
 import ./maze { Color, Gate, Maze, Motion }
 
@@ -98,4 +98,17 @@ pub fn changed(start: Draft, changes: [Change]) -> Draft {
   }
 
   draft
+}
+
+pub const odd_title = `<b>Θησεύς</b> & "co" #1 100%`
+
+// Chamber 2 with its entrance at D5, and that title.
+pub const odd_code = "AQUDBCIkEpoNIAAAAAAAAQAAAAAAAAAAAB08Yj7OmM63z4POtc-Nz4I8L2I-ICYgImNvIiAjMSAxMDAld80_uw"
+
+pub const odd_answer = "enwnnws"
+
+pub fn titled(draft: Draft, title: Title) -> Draft {
+  var named = copy draft
+  named.title = title
+  named
 }
