@@ -60,8 +60,13 @@ main[inert] { opacity: .15; filter: blur(6px) }
 
 aside { display: grid; gap: 1.1rem }
 aside h2 { font-size: 2.1rem; font-weight: 500; line-height: 1.1 }
-aside h2 { margin: 0 }
+/* A player's title keeps its spaces, and may be one long word. */
+aside h2 { margin: 0; white-space: pre-wrap; overflow-wrap: anywhere }
 aside .lesson { margin: .6rem 0 0; color: var(--faint); font-size: 1rem; line-height: 1.5 }
+
+main.refusal { grid-template-columns: minmax(0, 30rem); gap: 1rem; align-content: center; justify-items: center; text-align: center }
+.refusal h2 { margin: 0; font-size: 1.7rem; font-weight: 500 }
+.refusal p { margin: 0; color: var(--faint) }
 
 dl.keys { display: grid; grid-template-columns: repeat(auto-fill, minmax(13rem, 1fr)); gap: 0 2rem }
 
@@ -85,6 +90,8 @@ dl.keys { display: grid; grid-template-columns: repeat(auto-fill, minmax(13rem, 
     grid-template-rows: 1fr auto;
     padding-left: calc(var(--board) + .5rem);
   }
+
+  .page:has(.refusal) { padding-left: 0 }
 
   /* The fixed board is painted last, so a shadow would fall on the buttons beside it. */
   .table { position: fixed; top: calc(50dvh - var(--board) / 2); left: .5rem; width: var(--board); box-shadow: none }

@@ -8,6 +8,7 @@ import ./keyboard
 import ./masonry { Paints }
 import ./panel { Controls }
 import ./picker { Picker }
+import ./progress
 import ./speaker { Speaker, WebSpeaker }
 import ./timeline { Gauges, Timeline }
 
@@ -18,7 +19,6 @@ claim never uses Speaker.play except [cues.play]
 view Page() {
   var shows_help = false
 
-  <title>"{game.level.title} · The Cord Jams the Gates"</title>
   <div class="page dark" on.keydown={keyboard.press(event)}>
     <Paints/>
     <header class="top">
@@ -44,20 +44,34 @@ view Page() {
         </button>
       </div>
     </header>
-    <main inert={game.is_building}>
-      <div class="table"><Board key={game.number}/></div>
-      <aside>
-        <hgroup>
-          <h2>{game.level.title}</h2>
-          <p class="lesson">{game.level.lesson}</p>
-        </hgroup>
-        <Gauges walk={game.seen}/>
-        <Timeline/>
-        <Controls/>
-      </aside>
-    </main>
-    if game.is_building { <p class="building" role="status">"Building the maze…"</p> }
+    if game.is_refused { <Refusal/> } else { <Playing/> }
     <tooltips.Tooltips/>
     if @shows_help { <Help on.close={@shows_help = false}/> }
   </div>
+}
+
+view Playing() {
+  <title>"{game.level.title} · The Cord Jams the Gates"</title>
+  <main inert={game.is_building}>
+    <div class="table"><Board key={game.source.key()}/></div>
+    <aside>
+      <hgroup>
+        <h2>{game.level.title}</h2>
+        <p class="lesson">{game.level.lesson}</p>
+      </hgroup>
+      <Gauges walk={game.seen}/>
+      <Timeline/>
+      <Controls/>
+    </aside>
+  </main>
+  if game.is_building { <p class="building" role="status">"Building the maze…"</p> }
+}
+
+view Refusal() {
+  <title>"No playable maze · The Cord Jams the Gates"</title>
+  <main class="refusal">
+    <h2>"This link doesn't hold a playable maze"</h2>
+    <p>"It may have been cut short or changed on its way to you."</p>
+    <a class="button primary" href="?maze={progress.first_unsolved_chamber()}">"Play the chambers"</a>
+  </main>
 }

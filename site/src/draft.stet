@@ -1,4 +1,5 @@
 // A maze that a player is making, and the changes that can be made to it.
+import unicode
 import ./grid { Heading, Spot }
 import ./maze { Gate, Maze }
 
@@ -60,6 +61,10 @@ pub fn inner_posts(size: Int) -> List<Spot> { inner_spots(size).filter(it => it.
 fn inner_spots(size: Int) -> List<Spot> {
   side = 2 * size - 1
   List.filled_by(side * side, i => Spot { x: 1 + i % side, y: 1 + i / side })
+}
+
+pub fn Draft.shown_title(self) -> Text {
+  if unicode.trim(@title).is_empty() { "Untitled maze" } else { @title }
 }
 
 pub fn Draft.gate_on(self, post: Spot) -> Gate? { @maze.gates.first_where(it => it.post == post) }

@@ -1,17 +1,22 @@
 // The maze that's open, and the walk that's being drawn in it.
 import router
+import worker
 import extra/undo { History }
+import ./address
 import ./chambers { Level, chambers }
 import ./cues
 import ./grid { Heading, Spot }
 import ./levels { Number }
+import ./link
+import ./made
 import ./play { Play }
-import ./progress
+import ./progress { Source }
+import ./shelf
 import ./solver
 import ./walk { Walk }
 import ./words
 
-pub var number: Number = 1
+pub var source: Source = :numbered(1)
 pub var level: Level = chambers[0]
 pub var play = Play(Walk(chambers[0].maze))
 
@@ -25,38 +30,64 @@ pub live seen = @play.seen()
 pub live status = @notice else words.story(@seen)
 pub live can_undo = @history.can_undo()
 
-live requested = levels.parse(router.query("maze") else "")
+// The code of the last link that turned out to hold no playable maze.
+var refused_code: Text? = none
+pub live is_refused = address.place is :made(code) and @refused_code == code
 
 // The maze that's open stays on the board until the one that was asked for has been built.
-pub live is_building =
-  @requested is some(wanted) and wanted != @number and not levels.is_chamber(wanted)
+pub live is_building = match address.place {
+  :numbered(wanted) => @source != :numbered(wanted) and not levels.is_chamber(wanted)
+  :made(code) => not @is_refused and not (@source is :made(draft) and link.write(draft) == code)
+  :nowhere => false
+}
+
+// The number of the maze that's on the board, if it has one.
+pub live number: Number? = if @source is :numbered(it) and not @is_refused { it } else { none }
 
 task follow_address {
-  restart on @requested
+  restart on address.place
 
-  wanted = @requested else {
-    router.replace("?maze={progress.first_unsolved(1)}")
-    return
+  match address.place {
+    :numbered(wanted) => await build(wanted)
+    :made(code) => await follow_link(code)
+    :nowhere => router.replace("?maze={progress.first_unsolved(1)}")
   }
+}
 
-  if not levels.is_chamber(wanted) and wanted == @number { return }
+fn build(wanted: Number) {
+  if not levels.is_chamber(wanted) and @source == :numbered(wanted) { return }
 
   var tries = 0
   loop {
     // Each try keeps the browser busy for a moment, so let it draw in between.
     if @is_building { await sleep(20ms) }
-    if levels.try_level(wanted, tries) is some(level) { return open(wanted, level) }
+    if levels.try_level(wanted, tries) is some(level) { return open(:numbered(wanted), level) }
     tries += 1
   }
 }
 
-fn open(number: Number, level: Level) {
-  @number = number
+// Anyone can write a link, so its maze is judged again before it's played or saved.
+fn follow_link(code: Text) {
+  replay.stop()
+  draft = link.read(code) else return refuse(code)
+  if @source != :made(draft) {
+    // A page that has gone offline may not be able to start a worker.
+    judged = await worker.run(() => made.level_of(draft)) else made.level_of(draft)
+    open(:made(draft), judged else return refuse(code))
+  }
+
+  shelf.put_first(draft)
+}
+
+fn refuse(code: Str) { @refused_code = code }
+
+fn open(source: Source, level: Level) {
+  @source = source
   @level = level
   take_up_saved_cord()
 }
 
-live saved_route = progress.visit(@number).route
+live saved_route = progress.visit(@source).route
 
 // A tab that kept its own cord would save it, at its next change, over the other tab's.
 task follow_other_tabs {
@@ -92,7 +123,7 @@ fn display(take next: Play) {
 fn change(take next: Play) {
   if next.walk.cord != @play.walk.cord {
     @history.record(@play)
-    progress.keep_walk(@number, next.walk)
+    progress.keep_walk(@source, next.walk)
   }
 
   show(next)
@@ -101,7 +132,7 @@ fn change(take next: Play) {
 pub fn undo() {
   var earlier = copy @play
   if not @history.undo(edit earlier) { return }
-  progress.keep_walk(@number, earlier.walk)
+  progress.keep_walk(@source, earlier.walk)
   show(earlier)
 }
 
@@ -145,7 +176,7 @@ pub action replay() {
 // Shows the last step that's on the way to the center, and points the way on from there.
 pub fn give_hint() {
   found = solver.hint(@play.walk) else return
-  progress.keep_hint(@number)
+  progress.keep_hint(@source)
   scrub(found.step)
   @hint = found.heading
   @notice = words.advice(found, @play.walk)

@@ -1,5 +1,7 @@
-import test_tabs { BrowserTab, css }
+import test_tabs { BrowserTab, becomes_true, css, open_tab }
+import ./draft { Draft }
 import ./helpers { route }
+import ./link
 import ./speaker { Sound, Speaker }
 
 // Presses the arrow keys for a route.
@@ -20,6 +22,27 @@ pub fn drag(tab: BrowserTab, spots: [(Int, Int)]) {
 pub fn status(tab: BrowserTab) -> Text { tab.texts(css(".story")).join("") }
 
 pub fn drawn_cord(tab: BrowserTab) -> Text { tab.attribute(css(".cord"), "d") else "" }
+
+pub fn shown_title(tab: BrowserTab) -> Text { tab.texts(css("h2")).join("") }
+
+pub fn wait_for_maze(tab: BrowserTab) {
+  expect becomes_true(3s, () => tab.count(css(".building")) == 0)
+}
+
+pub fn follow(tab: BrowserTab, code: Str) {
+  tab.visit("/?made={code}")
+  wait_for_maze(tab)
+}
+
+pub fn open_link(draft: Draft) -> BrowserTab {
+  tab = open_tab("/?made={link.write(draft)}")
+  wait_for_maze(tab)
+  tab
+}
+
+pub fn all_saved(tab: BrowserTab) -> List<(Text, Text?)> {
+  tab.stored_keys(:local).map(key => (key, tab.stored(:local, key)))
+}
 
 pub data Silence {}
 

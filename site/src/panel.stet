@@ -25,7 +25,7 @@ pub view Controls() {
 
 view Onward() {
   <button on.click={game.replay()}><Icon name={icons.play}/>"Replay"</button>
-  if Number.of(game.number + 1) is some(next) {
+  if game.number is some(number) and Number.of(number + 1) is some(next) {
     <a class="button primary" href="?maze={next}">
       "Next maze"<Icon name={icons.arrow_right}/>
     </a>

@@ -9,7 +9,7 @@ pub view Picker() {
   <nav aria-label="Mazes">
     for i, chamber in chambers key i {
       number = i + 1
-      visit = progress.visit(number)
+      visit = progress.visit(:numbered(number))
       <a
         href="?maze={number}"
         class="medal"
@@ -17,7 +17,7 @@ pub view Picker() {
         class.unaided={visit.is_solved and not visit.had_hint}
         data-tip="{chamber.title}{standing(visit)}"
         aria-label="{number}. {chamber.title}{standing(visit)}"
-        aria-current={if number == game.number { "page" }}
+        aria-current={if game.number == number { "page" }}
       >
         {number}
       </a>
@@ -27,7 +27,7 @@ pub view Picker() {
       class="medal"
       data-tip="Uncharted mazes"
       aria-label="Uncharted mazes"
-      aria-current={if not levels.is_chamber(game.number) { "page" }}
+      aria-current={if game.number is some(number) and not levels.is_chamber(number) { "page" }}
     >
       <Icon name={icons.infinity}/>
     </a>

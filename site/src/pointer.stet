@@ -1,4 +1,5 @@
 // Turns presses and drags on the board into moves.
+import ./address
 import ./game
 import ./grid { Spot }
 import ./shapes
@@ -18,7 +19,7 @@ pub live is_dragging = @drag is not none
 
 // The board is replaced with the maze, so the end of a drag on the old one may never be heard.
 task drop_with_maze {
-  restart on game.number
+  restart on address.place, game.source.key()
 
   @drag = none
 }

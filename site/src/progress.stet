@@ -1,9 +1,22 @@
 // What the browser remembers of each maze.
 import json { Json }
 import storage
+import ./draft { Draft }
 import ./grid { Heading }
 import ./levels { Number }
+import ./link
+import ./shelf
 import ./walk { Walk }
+
+// Where a maze came from, which decides whose cord and medal it has.
+pub type Source = numbered(Number) | made(Draft)
+
+pub fn Source.key(self) -> Text {
+  match self {
+    :numbered(number) => "{number}"
+    :made(draft) => link.maze_code(draft)
+  }
+}
 
 // Only the route is kept. It's walked again when it's loaded, so no save can break a rule.
 pub data Visit { route: List<Heading> = [], is_solved: Bool = false, had_hint: Bool = false }
@@ -35,30 +48,44 @@ task catch_up {
   loop {
     await Window.wait_for(["visibilitychange"])
     @saved.read_again()
+    shelf.read_again()
   }
 }
 
-pub fn visit(number: Number) -> Visit { @saved.value.visits.get("{number}") else Visit {} }
+pub fn visit(source: Source) -> Visit {
+  match source {
+    :numbered(number) => @saved.value.visits.get("{number}") else Visit {}
+    :made(draft) => shelf.visit(draft)
+  }
+}
 
 // The first maze from this number on that hasn't been solved.
 pub fn first_unsolved(from: Int) -> Number {
   var number = Number.of(from) else return 1
-  while visit(number).is_solved { number = Number.of(number + 1) else return 1 }
+  while visit(:numbered(number)).is_solved { number = Number.of(number + 1) else return 1 }
   number
 }
 
-pub fn keep_walk(number: Number, walk: Walk) {
-  @saved.change(progress => {
-    edit kept = progress.visits.get_or_insert("{number}", Visit {})
+pub fn first_unsolved_chamber() -> Number {
+  number = first_unsolved(1)
+  if levels.is_chamber(number) { number } else { 1 }
+}
+
+pub fn keep_walk(source: Source, walk: Walk) {
+  change_visit(source, (edit kept) => {
     kept.route = walk.route()
     kept.is_solved = kept.is_solved or walk.has_arrived()
   })
 }
 
 // A hint counts only until the maze has been solved, which another tab may only just have done.
-pub fn keep_hint(number: Number) {
-  @saved.change(progress => {
-    edit kept = progress.visits.get_or_insert("{number}", Visit {})
-    if not kept.is_solved { kept.had_hint = true }
-  })
+pub fn keep_hint(source: Source) {
+  change_visit(source, (edit kept) => if not kept.is_solved { kept.had_hint = true })
+}
+
+fn change_visit(source: Source, change: pure fn(edit Visit)) {
+  match source {
+    :numbered(number) => @saved.change(it => change(edit it.visits.get_or_insert("{number}", Visit {})))
+    :made(draft) => shelf.change_visit(draft, change)
+  }
 }
