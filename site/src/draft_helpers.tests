@@ -53,6 +53,15 @@ pub fn spiral() -> Draft {
   draft
 }
 
+pub const spiral_answer = "eeeennnnnnwwwwwwssssseeeeennnnwwwwssseen"
+
+// Its gate is among the rooms that the passage leaves out, and gives the bells a lane.
+pub fn gated_spiral() -> Draft {
+  var draft = spiral()
+  draft.hang(Gate { post: post_of("D3"), color: :jade, start: :north, motion: :swings_clockwise }) catch _ { panic("no other gates") }
+  draft
+}
+
 pub const hopeless_walls = "E5-E4 E5-D5 E5-F5 E6-D6 E6-E7"
 
 // The way in needs both of a gate's doorways, and there are countless walks that fail to take it.

@@ -1,8 +1,9 @@
 // Measures the page in Chromium, in windows of many sizes.
 import random
 import test_tabs { BoundingBox, BrowserTab, becomes_true, css, open_tab }
+import ./draft_helpers { gated_spiral, spiral, spiral_answer, titled }
 import ./helpers { answers }
-import ./page_helpers { Silence, drag, drawn_cord, keys }
+import ./page_helpers { Silence, drag, drawn_cord, keys, open_link }
 import ./published { published }
 import ./speaker { Speaker }
 
@@ -151,4 +152,22 @@ test "a desktop has the list of mazes on top, and the panel beside the board" {
     expect board.width == side and panel.x == board.x + side + 40.0
     expect tab.bounding_box(css("nav")).y < board.y
   }
+}
+
+test "on a phone, the longest made maze is wholly in view, and none of its 20 bells overlap" {
+  set_time_limit(120s)
+
+  tab = open_link(titled(each(spiral(), gated_spiral()), "W".repeat(40)))
+  for leg in ["", spiral_answer] {
+    keys(tab, leg)
+    for (width, height) in [(568, 320), (360, 740), (1280, 800)] {
+      tab.resize(width, height)
+      expect is_in_window(tab.bounding_box(css("#board")), width, height)
+      expect not tab.overflows_horizontally(css("html"))
+      expect tab.count(css(".chime")) == 20
+      expect_apart(tab.bounding_boxes(css(".chime, .mark")))
+    }
+  }
+
+  expect tab.texts(css("#step")) == ["Step 40"]
 }

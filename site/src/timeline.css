@@ -85,6 +85,11 @@
 .mark :global(svg) { width: .85rem; height: .85rem; stroke-width: 2.75 }
 .lane .mark.stuck { background: var(--paint); color: var(--night) }
 .stuck :global(svg) { width: .72rem; height: .72rem }
+
+/* A made maze may have as many as 20 bells, which shrink to keep apart. */
+.track .chime, .lane .mark { max-width: calc(var(--bell-gap) * .96); height: auto; aspect-ratio: 1 }
+.lane .mark :global(svg) { position: absolute; max-width: 75%; max-height: 75% }
+
 .now { height: 110%; border-left: 1px solid #f3e6cb66 }
 
 @media (max-width: 42rem), (max-width: 56rem) and (orientation: portrait) {
@@ -101,7 +106,6 @@
   .timeline { grid-template-columns: 3.9rem 1fr; gap: 0 .6rem; padding: 1rem 1rem .35rem .5rem }
   .lane { height: 1.35rem }
 
-  /* The closest bells are those of chamber 12, at every 3 of its 34 steps. */
-  .track .chime, .lane .mark { max-width: 8.5%; height: auto; aspect-ratio: 1 }
-  .lane .mark :global(svg) { position: absolute; width: 70%; height: 70% }
+  .track .chime, .lane .mark { max-width: min(8.5%, var(--bell-gap) * .96) }
+  .lane .mark :global(svg) { width: 70%; height: 70% }
 }

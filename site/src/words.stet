@@ -52,6 +52,8 @@ pub fn story(walk: Walk) -> Text {
 }
 
 fn outlook(walk: Walk) -> Text {
+  if walk.maze.gates.is_empty() { return "This maze has no gates to wait for." }
+
   free = walk.maze.colors().filter(color => not walk.is_jammed(color))
   if free.is_empty() { return "Every gate is jammed where it stands." }
   "As the cord lies, the next bell will swing {names(free)}."
@@ -68,6 +70,8 @@ fn triumph(walk: Walk) -> Text {
 }
 
 fn bell_story(walk: Walk) -> Text {
+  if walk.maze.gates.is_empty() { return "The bell rings." }
+
   moved = walk.maze.colors().filter(color => jams.moved_at(walk, walk.length(), color))
   stuck = walk.maze.colors().filter(color => not moved.has(color))
   if stuck.is_empty() { return "The bell rings, and every gate swings." }

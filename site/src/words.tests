@@ -1,3 +1,4 @@
+import ./draft { Draft }
 import ./helpers { courtyard, route }
 import ./levels
 
@@ -11,6 +12,11 @@ expect told("nee") == "The bell rings, and every gate swings but gold. The cord 
 expect told("neennwnww") == "The bell rings, and every gate sticks."
 expect told("nwwse") == "There's no way on from here."
 expect story(Walk.along(courtyard(cord_length: 2), route("ww"))) == "The cord has run out."
+
+test "a maze that has no gates isn't said to swing or jam any" {
+  expect story(Walk.along(Draft(5).maze, route("w"))) == "This maze has no gates to wait for."
+  expect story(Walk.along(Draft(5).maze, route("wwn"))) == "The bell rings."
+}
 
 test "a wheel that's passed twice while it's held counts as one gate" {
   level = levels.try_level(17, 2) else panic("maze 17 has changed")
