@@ -2,11 +2,14 @@
 import router
 import ./levels { Number }
 
-pub type Place = numbered(Number) | made(code: Text) | nowhere
+pub type Place = numbered(Number) | made(code: Text) | workshop | nowhere
 
-pub live place = place_of(router.query("maze"), router.query("made"))
-
-fn place_of(number: Text?, code: Text?) -> Place {
-  if code is some(given) { return :made(given) }
-  if levels.parse(number else "") is some(parsed) { :numbered(parsed) } else { :nowhere }
+pub live place: Place = if router.query("made") is some(code) {
+  :made(code)
+} else if router.query("workshop") is not none {
+  :workshop
+} else if levels.parse(router.query("maze") else "") is some(number) {
+  :numbered(number)
+} else {
+  :nowhere
 }

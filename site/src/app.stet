@@ -1,5 +1,6 @@
 import icons { Icon }
 import widgets/tooltips
+import ./address
 import ./board { Board }
 import ./cues
 import ./game
@@ -11,6 +12,7 @@ import ./picker { Picker }
 import ./progress
 import ./speaker { Speaker, WebSpeaker }
 import ./timeline { Gauges, Timeline }
+import ./workshop_screen { Workshop }
 
 with Speaker = WebSpeaker {}
 
@@ -25,6 +27,13 @@ view Page() {
       <h1>"The Cord Jams the Gates"</h1>
       <Picker/>
       <div class="settings">
+        <a
+          class="button ghost"
+          href="?workshop"
+          aria-current={if address.place == :workshop { "page" }}
+        >
+          <Icon name={icons.hammer}/>"Workshop"
+        </a>
         <button
           class="ghost icon"
           aria-label="Sound"
@@ -44,7 +53,13 @@ view Page() {
         </button>
       </div>
     </header>
-    if game.is_refused { <Refusal/> } else { <Playing/> }
+    if address.place == :workshop {
+      <Workshop/>
+    } else if game.is_refused {
+      <Refusal/>
+    } else {
+      <Playing/>
+    }
     <tooltips.Tooltips/>
     if @shows_help { <Help on.close={@shows_help = false}/> }
   </div>
@@ -72,6 +87,8 @@ view Refusal() {
   <main class="refusal">
     <h2>"This link doesn't hold a playable maze"</h2>
     <p>"It may have been cut short or changed on its way to you."</p>
-    <a class="button primary" href="?maze={progress.first_unsolved_chamber()}">"Play the chambers"</a>
+    <a class="button primary" href="?maze={progress.first_unsolved_chamber()}">
+      "Play the chambers"
+    </a>
   </main>
 }

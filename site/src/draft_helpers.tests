@@ -58,7 +58,15 @@ pub const spiral_answer = "eeeennnnnnwwwwwwssssseeeeennnnwwwwssseen"
 // Its gate is among the rooms that the passage leaves out, and gives the bells a lane.
 pub fn gated_spiral() -> Draft {
   var draft = spiral()
-  draft.hang(Gate { post: post_of("D3"), color: :jade, start: :north, motion: :swings_clockwise }) catch _ { panic("no other gates") }
+  draft.hang(Gate {
+    post: post_of("D3"),
+    color: :jade,
+    start: :north,
+    motion: :swings_clockwise,
+  }) catch _ {
+    panic("no other gates")
+  }
+
   draft
 }
 
@@ -112,7 +120,8 @@ pub fn changed(start: Draft, changes: [Change]) -> Draft {
 pub const odd_title = `<b>Θησεύς</b> & "co" #1 100%`
 
 // Chamber 2 with its entrance at D5, and that title.
-pub const odd_code = "AQUDBCIkEpoNIAAAAAAAAQAAAAAAAAAAAB08Yj7OmM63z4POtc-Nz4I8L2I-ICYgImNvIiAjMSAxMDAld80_uw"
+pub const odd_code =
+  "AQUDBCIkEpoNIAAAAAAAAQAAAAAAAAAAAB08Yj7OmM63z4POtc-Nz4I8L2I-ICYgImNvIiAjMSAxMDAld80_uw"
 
 pub const odd_answer = "enwnnws"
 

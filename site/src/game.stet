@@ -38,11 +38,13 @@ pub live is_refused = address.place is :made(code) and @refused_code == code
 pub live is_building = match address.place {
   :numbered(wanted) => @source != :numbered(wanted) and not levels.is_chamber(wanted)
   :made(code) => not @is_refused and not (@source is :made(draft) and link.write(draft) == code)
-  :nowhere => false
+  :workshop | :nowhere => false
 }
 
-// The number of the maze that's on the board, if it has one.
-pub live number: Number? = if @source is :numbered(it) and not @is_refused { it } else { none }
+pub live is_on_show = address.place != :workshop and not @is_refused
+
+// The number of the maze that's on show, if it has one.
+pub live number: Number? = if @source is :numbered(it) and @is_on_show { it } else { none }
 
 task follow_address {
   restart on address.place
@@ -50,6 +52,7 @@ task follow_address {
   match address.place {
     :numbered(wanted) => await build(wanted)
     :made(code) => await follow_link(code)
+    :workshop => replay.stop()
     :nowhere => router.replace("?maze={progress.first_unsolved(1)}")
   }
 }

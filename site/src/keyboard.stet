@@ -21,7 +21,7 @@ pub const commands: List<Command<Key>> = [
 var listener = shortcuts.Listener()
 
 pub fn press(event: KeyEvent) {
-  if game.is_building or game.is_refused { return }
+  if game.is_building or not game.is_on_show { return }
 
   key = @listener.press(event, commands) else return
   game.replay.stop()

@@ -1,5 +1,8 @@
-import test_tabs { BrowserTab, becomes_true, css, open_tab }
+import json
+import test_tabs { BrowserTab, becomes_true, css, open_blank_tab, open_tab }
 import ./draft { Draft }
+import ./draft_helpers { between }
+import ./grid { Spot }
 import ./helpers { route }
 import ./link
 import ./speaker { Sound, Speaker }
@@ -37,6 +40,32 @@ pub fn follow(tab: BrowserTab, code: Str) {
 pub fn open_link(draft: Draft) -> BrowserTab {
   tab = open_tab("/?made={link.write(draft)}")
   wait_for_maze(tab)
+  tab
+}
+
+// Waits for the workshop's verdict, which may take three seconds.
+pub fn verdict(tab: BrowserTab) -> Text {
+  expect becomes_true(3s, () => tab.texts(css(".verdict")) != ["Judging…"])
+  tab.texts(css(".verdict")).join("")
+}
+
+// Clicks a spot on the workshop's board.
+pub fn click_on(tab: BrowserTab, spot: Spot) {
+  tab.point_at(css("#bench"), F64(spot.x), F64(spot.y))
+  tab.pointer_down()
+  tab.pointer_up()
+}
+
+pub fn toggle_walls(tab: BrowserTab, walls: Str) {
+  for names in walls.words() { click_on(tab, between(names)) }
+}
+
+pub fn drawn_walls(tab: BrowserTab) -> Text { tab.attribute(css(".wall"), "d") else "" }
+
+pub fn open_workshop(draft: Draft) -> BrowserTab {
+  tab = open_blank_tab()
+  tab.store(:local, "cord-and-gates.draft", json.quote(link.write(draft)))
+  tab.visit("/?workshop")
   tab
 }
 

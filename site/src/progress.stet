@@ -85,7 +85,8 @@ pub fn keep_hint(source: Source) {
 
 fn change_visit(source: Source, change: pure fn(edit Visit)) {
   match source {
-    :numbered(number) => @saved.change(it => change(edit it.visits.get_or_insert("{number}", Visit {})))
+    :numbered(number) =>
+      @saved.change(it => change(edit it.visits.get_or_insert("{number}", Visit {})))
     :made(draft) => shelf.change_visit(draft, change)
   }
 }

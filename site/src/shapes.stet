@@ -19,6 +19,18 @@ fn nearest_room(maze: Maze, fraction: F64) -> Int {
   2 * rooms.floor().to_int_clamped(0, maze.size - 1) + 1
 }
 
+// Whichever of these spots is nearest to such a point, if it's within reach.
+pub fn nearest(maze: Maze, spots: [Spot], reach: F64, across: F64, down: F64) -> Spot? {
+  (x, y) = (across * board_width(maze) - margin, down * board_width(maze) - margin)
+  var found: Spot? = none, least = reach
+  for spot in spots {
+    gap = (F64(spot.x) - x).hypot(F64(spot.y) - y)
+    if gap < least { (found, least) = (spot, gap) }
+  }
+
+  found
+}
+
 // The outer wall has a gap below the entrance, through which the cord comes in.
 pub fn walls(maze: Maze) -> Text {
   var path = ""

@@ -14,7 +14,8 @@ Entry is Json
 data Shelf { entries: List<Entry> = [] }
 Shelf is Json
 
-live saved = storage.slot("cord-and-gates.shelf", Shelf {}, from_text: read_shelf, to_text: write_shelf)
+live saved =
+  storage.slot("cord-and-gates.shelf", Shelf {}, from_text: read_shelf, to_text: write_shelf)
 
 // Each entry has its own line, so even damage that breaks its JSON spoils no other. The blank line
 // between two keeps them apart if a line break is what's damaged.

@@ -30,7 +30,11 @@ pub view Timeline() {
   live walk = game.play.walk
   live shown = game.play.shown
 
-  <section class="timeline" aria-label="The walk so far" style.--bell-gap="{percent(@walk, @walk.maze.steps_per_bell)}%">
+  <section
+    class="timeline"
+    aria-label="The walk so far"
+    style.--bell-gap="{percent(@walk, @walk.maze.steps_per_bell)}%"
+  >
     <span class="name" id="step">"Step {@shown}"</span>
     <div class="track">
       for step in @walk.maze.bell_steps() {

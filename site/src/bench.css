@@ -1,0 +1,23 @@
+#bench {
+  display: block;
+  width: 100%;
+  stroke-linecap: round;
+  stroke-linejoin: round;
+  cursor: pointer;
+  touch-action: manipulation;
+  user-select: none;
+  -webkit-tap-highlight-color: transparent;
+}
+
+#bench:focus { outline: none }
+#bench:focus-visible { outline: 2px solid #f3e6cb55; outline-offset: 4px; border-radius: 2% }
+
+/* Nothing swings or rolls here. */
+#bench :global(.leaf), #bench :global(.ball) { transition: none; cursor: inherit }
+
+.margin { fill: #b4552d }
+.names { fill: #fff6e0; font-size: .68px; font-weight: 600; text-anchor: middle; dominant-baseline: central }
+.place { fill: #54362b; opacity: .35 }
+
+.way { fill: none; stroke: var(--cord); stroke-width: .2 }
+.way.other { stroke: #17336b; stroke-dasharray: .2 .36 }

@@ -1,0 +1,61 @@
+// The draft, on a board like the game's.
+import ./cord { Ball, Cord }
+import ./draft { inner_doorways }
+import ./draft_words
+import ./gates { Gates, Sweeps }
+import ./masonry { Center, Floor, Walls }
+import ./shapes { margin }
+import ./tools
+import ./walk { Walk }
+import ./workshop
+
+pub view Bench(shows_ways: Bool) {
+  live maze = workshop.current.maze
+  live start = Walk(@maze)
+  width = shapes.board_width(@maze)
+
+  <svg
+    id="bench"
+    viewBox="{-margin} {-margin} {width} {width}"
+    tabindex="0"
+    role="application"
+    aria-label="A draft of {@maze.size} by {@maze.size} rooms."
+    on.click={tools.click(event)}
+  >
+    <Floor maze={@maze}/>
+    <Names size={@maze.size}/>
+    for spot in inner_doorways(@maze.size) key (spot.x, spot.y) {
+      <circle class="place" cx={spot.x} cy={spot.y} r=".09"/>
+    }
+    <Sweeps walk={@start}/>
+    <Cord walk={@start}/>
+    <Walls maze={@maze}/>
+    <Center maze={@maze} rings={0} is_reached={false}/>
+    <Gates walk={@start}/>
+    if shows_ways { <Ways/> }
+    <Ball walk={@start}/>
+  </svg>
+}
+
+// The columns' letters and the rows' numbers, on the frame.
+view Names(size: Int) {
+  <path class="margin" d="M0-1h{2 * size}v1H0zM-1 0h1v{2 * size}h-1z"/>
+  <g class="names" aria-hidden="true">
+    for i in 0..size {
+      <text x={2 * i + 1} y="-.56">{draft_words.column_name(i)}</text>
+      <text x="-.56" y={2 * i + 1}>{i + 1}</text>
+    }
+  </g>
+}
+
+// Two ways are drawn side by side, and one is dashed, so that both show where they run together.
+view Ways() {
+  match workshop.verdict {
+    some(:one_way(way)) => <path class="way" d={shapes.cord(way)}/>
+    some(:several_ways(first, second)) => {
+      <path class="way" d={shapes.cord(first)} transform="translate(-.17 -.17)"/>
+      <path class="way other" d={shapes.cord(second)} transform="translate(.17 .17)"/>
+    }
+    else => {}
+  }
+}

@@ -1,0 +1,83 @@
+// The player's one draft, the changes to it, and its verdict.
+import storage
+import worker
+import extra/undo { History }
+import ./address
+import ./draft { Draft, Side }
+import ./draft_words
+import ./grid { Spot }
+import ./judge { Verdict }
+import ./link
+import ./maze { Maze }
+
+// The draft is saved as its link's code, so reading it checks all that opening a link does but the
+// verdict. After another tab's change, Undo would erase that tab's work.
+live saved = storage.slot("cord-and-gates.draft", "", on.outside_change: forget_changes())
+pub live current = link.read(@saved.value) else Draft(5)
+
+var history = History<Text>.new(max_steps: Size.max_items())
+pub live can_undo = @history.can_undo()
+
+// Why the last change was refused, until the next one.
+pub var notice: Text? = none
+
+// A tab that the browser has frozen doesn't hear of what other tabs save.
+task catch_up {
+  loop {
+    await Window.wait_for(["visibilitychange"])
+    @saved.read_again()
+  }
+}
+
+// A verdict is kept with its maze, so it can't be taken for another's.
+var judged: (Maze, Verdict)? = none
+
+pub live verdict: Verdict? = if @judged is some((maze, given)) and maze == @current.maze {
+  given
+} else {
+  none
+}
+
+task judge_draft {
+  run while address.place == :workshop
+  restart on @current.maze
+
+  maze = @current.maze
+
+  // A page that has gone offline may not be able to start a worker.
+  given = await worker.run(() => judge.judge(maze)) else judge.judge(maze)
+  @judged = (maze, given)
+}
+
+// Every change to the draft but an Undo ends here.
+fn change(next: Draft) {
+  (before, after) = (link.write(@current), link.write(next))
+  @notice = none
+  if after == before { return }
+  @history.record(before)
+  @saved.set(after)
+}
+
+pub fn undo() {
+  var code = link.write(@current)
+  if not @history.undo(edit code) { return }
+  @notice = none
+  @saved.set(code)
+}
+
+fn forget_changes() {
+  @history.clear()
+  @notice = none
+}
+
+pub fn start_new(size: Side) { change(Draft(size)) }
+
+pub fn toggle_wall(doorway: Spot) {
+  var next = copy @current
+  next.toggle_wall(doorway) catch clash {
+    @notice = "No wall can go there: {draft_words.clash(clash)}."
+    return
+  }
+
+  change(next)
+}
