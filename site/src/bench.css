@@ -17,7 +17,9 @@
 
 .margin { fill: #b4552d }
 .names { fill: #fff6e0; font-size: .68px; font-weight: 600; text-anchor: middle; dominant-baseline: central }
-.place { fill: #54362b; opacity: .35 }
+.place { fill: #a98358 }
+.picked { fill: none; stroke: var(--cord); stroke-width: .12 }
+.sketch { opacity: .6 }
 
 .way { fill: none; stroke: var(--cord); stroke-width: .2 }
 .way.other { stroke: #17336b; stroke-dasharray: .2 .36 }

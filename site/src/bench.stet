@@ -1,9 +1,9 @@
 // The draft, on a board like the game's.
 import ./cord { Ball, Cord }
-import ./draft { inner_doorways }
 import ./draft_words
 import ./gates { Gates, Sweeps }
 import ./masonry { Center, Floor, Walls }
+import ./maze { Maze }
 import ./shapes { margin }
 import ./tools
 import ./walk { Walk }
@@ -24,14 +24,26 @@ pub view Bench(shows_ways: Bool) {
   >
     <Floor maze={@maze}/>
     <Names size={@maze.size}/>
-    for spot in inner_doorways(@maze.size) key (spot.x, spot.y) {
-      <circle class="place" cx={spot.x} cy={spot.y} r=".09"/>
-    }
     <Sweeps walk={@start}/>
     <Cord walk={@start}/>
     <Walls maze={@maze}/>
+    for spot in tools.places(@maze.size) key (spot.x, spot.y) {
+      <circle
+        class="place"
+        cx={spot.x}
+        cy={spot.y}
+        r={if tools.tool == :walls { 0.08 } else { 0.18 }}
+      />
+    }
     <Center maze={@maze} rings={0} is_reached={false}/>
     <Gates walk={@start}/>
+    if tools.planned is some(gate) {
+      <circle class="picked" cx={gate.post.x} cy={gate.post.y} r=".58"/>
+      if tools.hung != gate {
+        alone = Walk(Maze { ..@maze, gates: [gate] })
+        <g class="sketch"><Sweeps walk={alone}/><Gates walk={alone}/></g>
+      }
+    }
     if shows_ways { <Ways/> }
     <Ball walk={@start}/>
   </svg>

@@ -1,8 +1,9 @@
 // What the workshop says about a draft.
-import ./draft { longest_way }
+import ./draft { Clash, longest_way }
 import ./grid { Spot }
 import ./jams
 import ./judge { Verdict }
+import ./maze { Motion }
 import ./walk { Walk }
 
 pub fn verdict(given: Verdict) -> Text {
@@ -43,7 +44,13 @@ pub fn doorway_name(doorway: Spot) -> Text {
   "between {room_name(first)} and {room_name(second)}"
 }
 
-pub fn clash(found: draft.Clash) -> Text {
+pub table motion_name(motion: Motion) -> Str {
+  :swings_clockwise        => "swings clockwise"
+  :swings_counterclockwise => "swings counterclockwise"
+  :wheels                  => "wheels"
+}
+
+pub fn clash(found: Clash) -> Text {
   "the {found.gate.color.name} gate on {post_name(found.gate.post)} needs the doorway {doorway_name(found.doorway)}"
 }
 

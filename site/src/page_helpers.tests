@@ -1,7 +1,7 @@
 import json
 import test_tabs { BrowserTab, becomes_true, css, open_blank_tab, open_tab }
 import ./draft { Draft }
-import ./draft_helpers { between }
+import ./draft_helpers { between, post_of }
 import ./grid { Spot }
 import ./helpers { route }
 import ./link
@@ -59,6 +59,17 @@ pub fn click_on(tab: BrowserTab, spot: Spot) {
 pub fn toggle_walls(tab: BrowserTab, walls: Str) {
   for names in walls.words() { click_on(tab, between(names)) }
 }
+
+// Picks a post, and fills in the form for its gate.
+pub fn plan_gate(tab: BrowserTab, room: Str, color: Str, doorway: Str, motion: Str) {
+  tab.click("Gates")
+  click_on(tab, post_of(room))
+  tab.type("Color", color)
+  tab.type("Shuts first", doorway)
+  tab.type("Motion", motion)
+}
+
+pub fn prompt(tab: BrowserTab) -> Text { tab.texts(css(".prompt")).join("") }
 
 pub fn drawn_walls(tab: BrowserTab) -> Text { tab.attribute(css(".wall"), "d") else "" }
 

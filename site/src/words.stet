@@ -15,7 +15,7 @@ pub fn refusal(obstacle: Obstacle) -> Text {
   }
 }
 
-table direction(heading: Heading) -> Str {
+pub table direction(heading: Heading) -> Str {
   :north => "up"
   :east  => "right"
   :south => "down"

@@ -3,12 +3,12 @@ import storage
 import worker
 import extra/undo { History }
 import ./address
-import ./draft { Draft, Side }
+import ./draft { Draft, Period, Side, Title, longest_title }
 import ./draft_words
 import ./grid { Spot }
 import ./judge { Verdict }
 import ./link
-import ./maze { Maze }
+import ./maze { Gate, Maze }
 
 // The draft is saved as its link's code, so reading it checks all that opening a link does but the
 // verdict. After another tab's change, Undo would erase that tab's work.
@@ -17,6 +17,9 @@ pub live current = link.read(@saved.value) else Draft(5)
 
 var history = History<Text>.new(max_steps: Size.max_items())
 pub live can_undo = @history.can_undo()
+
+// A burst of typing in the title is one change.
+var is_typing = false
 
 // Why the last change was refused, until the next one.
 pub var notice: Text? = none
@@ -50,25 +53,28 @@ task judge_draft {
 }
 
 // Every change to the draft but an Undo ends here.
-fn change(next: Draft) {
+fn change(next: Draft, is_typed: Bool = false) {
   (before, after) = (link.write(@current), link.write(next))
   @notice = none
   if after == before { return }
-  @history.record(before)
+  if not (is_typed and @is_typing) { @history.record(before) }
+  @is_typing = is_typed
   @saved.set(after)
 }
 
 pub fn undo() {
   var code = link.write(@current)
   if not @history.undo(edit code) { return }
-  @notice = none
+  (@notice, @is_typing) = (none, false)
   @saved.set(code)
 }
 
 fn forget_changes() {
   @history.clear()
-  @notice = none
+  (@notice, @is_typing) = (none, false)
 }
+
+pub fn clear_notice() { @notice = none }
 
 pub fn start_new(size: Side) { change(Draft(size)) }
 
@@ -81,3 +87,46 @@ pub fn toggle_wall(doorway: Spot) {
 
   change(next)
 }
+
+// Returns false if it's refused.
+pub fn hang(gate: Gate) -> Bool {
+  var next = copy @current
+  next.hang(gate) catch clash {
+    @notice = "Two gates can't share a doorway: {draft_words.clash(clash)}."
+    return false
+  }
+
+  change(next)
+  true
+}
+
+pub fn remove_gate(post: Spot) {
+  var next = copy @current
+  next.remove_gate(post)
+  change(next)
+}
+
+pub fn move_entrance(column: Int) {
+  var next = copy @current
+  next.move_entrance(column)
+  change(next)
+}
+
+pub fn set_bell(steps: Period) {
+  var next = copy @current
+  next.set_bell(steps)
+  change(next)
+}
+
+// A field's own `maxlength` would count an emoji twice.
+pub fn type_title(typed: Str) {
+  var next = copy @current
+  next.title = Title.of(typed) else {
+    @notice = "A title can have up to {longest_title} characters."
+    return
+  }
+
+  change(next, is_typed: true)
+}
+
+pub fn stop_typing() { @is_typing = false }

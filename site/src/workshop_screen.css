@@ -11,3 +11,6 @@
 .buttons { display: flex; gap: .5rem }
 .buttons > * { flex: auto; min-width: 0; height: 2.6rem; padding-inline: .6rem }
 .buttons [aria-pressed=true] { background: var(--parchment); color: var(--night) }
+
+.fields { display: grid; grid-template-columns: minmax(0, 1fr) auto; gap: .5rem }
+.fields input { width: 100%; min-width: 0 }
