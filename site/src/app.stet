@@ -12,6 +12,7 @@ import ./picker { Picker }
 import ./progress
 import ./speaker { Speaker, WebSpeaker }
 import ./timeline { Gauges, Timeline }
+import ./tools
 import ./workshop_screen { Workshop }
 
 with Speaker = WebSpeaker {}
@@ -21,7 +22,10 @@ claim never uses Speaker.play except [cues.play]
 view Page() {
   var shows_help = false
 
-  <div class="page dark" on.keydown={keyboard.press(event)}>
+  <div
+    class="page dark"
+    on.keydown={if address.place == :workshop { tools.press(event) } else { keyboard.press(event) }}
+  >
     <Paints/>
     <header class="top">
       <h1>"The Cord Jams the Gates"</h1>

@@ -23,3 +23,7 @@
 
 .way { fill: none; stroke: var(--cord); stroke-width: .2 }
 .way.other { stroke: #17336b; stroke-dasharray: .2 .36 }
+
+.cursor { fill: #fff4; stroke: #17336b; stroke-width: .1; opacity: 0 }
+#bench:focus .cursor { opacity: 1 }
+@media (hover: hover) { #bench:hover .cursor { opacity: 1 } }

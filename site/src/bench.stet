@@ -2,6 +2,7 @@
 import ./cord { Ball, Cord }
 import ./draft_words
 import ./gates { Gates, Sweeps }
+import ./grid { Spot }
 import ./masonry { Center, Floor, Walls }
 import ./maze { Maze }
 import ./shapes { margin }
@@ -14,39 +15,47 @@ pub view Bench(shows_ways: Bool) {
   live start = Walk(@maze)
   width = shapes.board_width(@maze)
 
-  <svg
-    id="bench"
-    viewBox="{-margin} {-margin} {width} {width}"
-    tabindex="0"
-    role="application"
-    aria-label="A draft of {@maze.size} by {@maze.size} rooms."
-    on.click={tools.click(event)}
-  >
-    <Floor maze={@maze}/>
-    <Names size={@maze.size}/>
-    <Sweeps walk={@start}/>
-    <Cord walk={@start}/>
-    <Walls maze={@maze}/>
-    for spot in tools.places(@maze.size) key (spot.x, spot.y) {
-      <circle
-        class="place"
-        cx={spot.x}
-        cy={spot.y}
-        r={if tools.tool == :walls { 0.08 } else { 0.18 }}
-      />
-    }
-    <Center maze={@maze} rings={0} is_reached={false}/>
-    <Gates walk={@start}/>
-    if tools.planned is some(gate) {
-      <circle class="picked" cx={gate.post.x} cy={gate.post.y} r=".58"/>
-      if tools.hung != gate {
-        alone = Walk(Maze { ..@maze, gates: [gate] })
-        <g class="sketch"><Sweeps walk={alone}/><Gates walk={alone}/></g>
+  // The board is the control, and this only hears its clicks.
+  <div role="presentation" on.click={tools.click(event)}>
+    <svg
+      id="bench"
+      viewBox="{-margin} {-margin} {width} {width}"
+      tabindex="0"
+      role="application"
+      aria-label="A draft of {@maze.size} by {@maze.size} rooms. Move with the arrow keys, and change what's there with Enter."
+      on.pointermove={tools.hover(event)}
+      on.keydown={tools.press_on_board(event)}
+    >
+      <Floor maze={@maze}/>
+      <Names size={@maze.size}/>
+      <Sweeps walk={@start}/>
+      <Cord walk={@start}/>
+      <Walls maze={@maze}/>
+      for spot in tools.places(@maze.size) key (spot.x, spot.y) {
+        <circle
+          class="place"
+          cx={spot.x}
+          cy={spot.y}
+          r={if tools.tool == :walls { 0.08 } else { 0.18 }}
+        />
       }
-    }
-    if shows_ways { <Ways/> }
-    <Ball walk={@start}/>
-  </svg>
+      <Center maze={@maze} rings={0} is_reached={false}/>
+      <Gates walk={@start}/>
+      if tools.planned is some(gate) {
+        <circle class="picked" cx={gate.post.x} cy={gate.post.y} r=".58"/>
+        if tools.hung != gate {
+          alone = Walk(Maze { ..@maze, gates: [gate] })
+          <g class="sketch"><Sweeps walk={alone}/><Gates walk={alone}/></g>
+        }
+      }
+      if shows_ways { <Ways/> }
+      <Ball walk={@start}/>
+      <Cursor spot={tools.cursor}/>
+    </svg>
+  </div>
+  <p id="cursor" class="sr-only" aria-live="polite">
+    {draft_words.place(workshop.current, tools.cursor)}
+  </p>
 }
 
 // The columns' letters and the rows' numbers, on the frame.
@@ -70,4 +79,19 @@ view Ways() {
     }
     else => {}
   }
+}
+
+// It takes the shape of the room, the doorway or the post that it's on.
+view Cursor(spot: Spot) {
+  (across, down) =
+    (if spot.x % 2 == 0 { 0.42 } else { 0.82 }, if spot.y % 2 == 0 { 0.42 } else { 0.82 })
+
+  <rect
+    class="cursor"
+    x={F64(spot.x) - across}
+    y={F64(spot.y) - down}
+    width={2.0 * across}
+    height={2.0 * down}
+    rx=".3"
+  />
 }

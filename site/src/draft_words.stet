@@ -1,5 +1,5 @@
 // What the workshop says about a draft.
-import ./draft { Clash, longest_way }
+import ./draft { Clash, Draft, longest_way }
 import ./grid { Spot }
 import ./jams
 import ./judge { Verdict }
@@ -48,6 +48,20 @@ pub table motion_name(motion: Motion) -> Str {
   :swings_clockwise        => "swings clockwise"
   :swings_counterclockwise => "swings counterclockwise"
   :wheels                  => "wheels"
+}
+
+// What's at a spot, for someone who can't see the board.
+pub fn place(draft: Draft, spot: Spot) -> Text {
+  if spot.is_doorway() {
+    return "{if draft.maze.doorways.has(spot) { "Doorway" } else { "Wall" }} {doorway_name(spot)}"
+  }
+
+  if draft.gate_on(spot) is some(gate) {
+    return "On {post_name(spot)}, the {gate.color.name} gate {motion_name(gate.motion)}"
+  }
+
+  if spot.is_post() { return "No gate on {post_name(spot)}" }
+  "{if spot == draft.maze.entrance { "Entrance" } else { "Room" }} {room_name(spot)}"
 }
 
 pub fn clash(found: Clash) -> Text {

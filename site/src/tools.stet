@@ -1,6 +1,7 @@
-// Turns clicks and taps on the workshop's board into changes.
+// Turns clicks, taps and keys on the workshop's board into changes.
+import widgets/shortcuts { Command }
 import ./draft { inner_doorways, inner_posts }
-import ./grid { Spot }
+import ./grid { Heading, Spot }
 import ./maze { Gate }
 import ./shapes
 import ./workshop
@@ -14,6 +15,15 @@ pub table Tool | label: Str | reach: F64 | prompt: Str {
 }
 
 pub var tool = Tool.walls
+
+var aim: Spot? = none
+
+// The keys move this over every room, doorway and post, and the mouse over the tool's places.
+pub live cursor = if @aim is some(spot) and workshop.current.maze.contains(spot) {
+  spot
+} else {
+  workshop.current.maze.center()
+}
 
 // The gate that the form describes. It's no part of the draft until it's hung.
 var sketch: Gate? = none
@@ -69,9 +79,59 @@ fn spot_under(event: PointerEvent) -> Spot? {
   )
 }
 
+pub fn hover(event: PointerEvent) {
+  if not event.touch { @aim = spot_under(event) else return }
+}
+
 pub fn click(event: PointerEvent) { use_at(spot_under(event) else return) }
 
+pub type Key = go(Heading) | choose | undo
+
+pub const commands: List<Command<Key>> = [
+  Command { id: Key.go(:north), label: "Cursor up", keys: "up" },
+  Command { id: Key.go(:south), label: "Cursor down", keys: "down" },
+  Command { id: Key.go(:west), label: "Cursor left", keys: "left" },
+  Command { id: Key.go(:east), label: "Cursor right", keys: "right" },
+  Command { id: Key.choose, label: "Change what's there", keys: "enter" },
+  Command { id: Key.undo, label: "Undo", keys: "z" },
+]
+
+var listener = shortcuts.Listener()
+
+// Only the board hears Enter, which anywhere else belongs to a button or a link.
+pub fn press(event: KeyEvent) {
+  match @listener.press(event, commands.filter(it => it.id != :choose)) {
+    some(:go(heading)) => {
+      if workshop.current.maze.contains(@cursor.beside(heading)) { @aim = @cursor.beside(heading) }
+      Window.focus("bench")
+    }
+    some(:undo) => workshop.undo()
+    some(:choose) | none => {}
+  }
+}
+
+// A key can't miss, so it takes up whichever tool suits the place.
+pub fn press_on_board(event: KeyEvent) {
+  if event.key is not ("Enter" | " ") { return }
+
+  event.prevent_default()
+  spot = @cursor
+  if spot.is_doorway() {
+    pick_up(:walls)
+  } else if spot.is_post() {
+    @tool = :gates
+    Window.focus("gate-color")
+  } else if spot.y == workshop.current.maze.entrance.y {
+    pick_up(:entrance)
+  } else {
+    return workshop.say("The entrance has to be in the bottom row.")
+  }
+
+  use_at(spot)
+}
+
 fn use_at(spot: Spot) {
+  @aim = spot
   match @tool {
     :walls => workshop.toggle_wall(spot)
     :gates => pick_post(spot)

@@ -1,8 +1,8 @@
-import test_tabs { css, open_tab, wait }
+import test_tabs { BrowserTab, css, open_tab, wait }
 import ./draft { Draft }
 import ./draft_helpers { chamber_copy, hopeless_walls, odd_title, post_of, room, walled }
 import ./page_helpers {
-  Silence, all_saved, click_on, drawn_walls, open_workshop, plan_gate, prompt, shown_title,
+  Silence, all_saved, click_on, drawn_walls, keys, open_workshop, plan_gate, prompt, shown_title,
   toggle_walls, verdict,
 }
 import ./speaker { Speaker }
@@ -130,4 +130,44 @@ test "a finger that misses a little still gets the wall, the post or the room th
   expected.move_entrance(1)
   expect drawn_walls(tab) == shapes.walls(expected.maze)
     and tab.is_visible("The gate on the post of B2")
+}
+
+fn cursor_text(tab: BrowserTab) -> Text { tab.texts(css("#cursor")).join("") }
+
+test "the keys alone can build a wall, hang and remove a gate, move the entrance and undo" {
+  tab = open_tab("/?workshop")
+  keys(tab, "s")
+  tab.press(each("enter", "space"))
+  expect cursor_text(tab) == "Wall between C3 and C4"
+  expect verdict(tab) == "More than one way through, in 4 steps."
+
+  keys(tab, "e")
+  expect cursor_text(tab) == "No gate on the post of C3"
+  tab.press("enter")
+  expect tab.is_focused("Color")
+  tab.type("Shuts first", "left, between C3 and C4")
+  tab.press_in("Hang gate", "enter")
+  expect tab.is_focused(css("#bench"))
+  expect cursor_text(tab) == "On the post of C3, the gold gate swings clockwise"
+  tab.press_in("Remove gate", "enter")
+  expect verdict(tab) == "One way through, in 2 steps."
+
+  keys(tab, "se")
+  tab.press("enter")
+  expect cursor_text(tab) == "Room D4"
+    and prompt(tab) == "The entrance has to be in the bottom row."
+
+  // The cursor stops at the outer wall.
+  keys(tab, "sssseeee")
+  tab.press("enter")
+  expect cursor_text(tab) == "Entrance E5"
+  for _ in 0..4 { tab.press("z") }
+  expect drawn_walls(tab) == shapes.walls(Draft(5).maze) and tab.is_disabled("Undo")
+}
+
+test "the cursor comes back to the center of a draft that's too small for it" {
+  tab = open_workshop(Draft(9))
+  keys(tab, "ee")
+  tab.click("New 5 × 5")
+  expect cursor_text(tab) == "Room C3"
 }

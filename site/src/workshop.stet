@@ -74,6 +74,8 @@ fn forget_changes() {
   (@notice, @is_typing) = (none, false)
 }
 
+pub fn say(notice: Str) { @notice = notice }
+
 pub fn clear_notice() { @notice = none }
 
 pub fn start_new(size: Side) { change(Draft(size)) }
