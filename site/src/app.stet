@@ -2,6 +2,7 @@ import icons { Icon }
 import widgets/tooltips
 import ./address
 import ./board { Board }
+import ./copier { Copier, WebCopier }
 import ./cues
 import ./game
 import ./help { Help }
@@ -15,7 +16,7 @@ import ./timeline { Gauges, Timeline }
 import ./tools
 import ./workshop_screen { Workshop }
 
-with Speaker = WebSpeaker {}
+with Speaker = WebSpeaker {}, Copier = WebCopier {}
 
 claim never uses Speaker.play except [cues.play]
 

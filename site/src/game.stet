@@ -5,6 +5,7 @@ import extra/undo { History }
 import ./address
 import ./chambers { Level, chambers }
 import ./cues
+import ./draft { Draft, Title }
 import ./grid { Heading, Spot }
 import ./levels { Number }
 import ./link
@@ -190,6 +191,14 @@ pub fn follow(room: Spot) {
   while @play.heading_to(room) is some(heading) {
     if not move(heading) or @seen.has_arrived() { return }
   }
+}
+
+// A made maze's own draft still has its title as it was typed.
+pub fn as_draft() -> Draft {
+  if @source is :made(draft) { return draft }
+
+  title = Title.of(@level.title) else panic("a maze's title is too long")
+  Draft.copy_of(@level.maze, title) else panic("a maze can't be copied")
 }
 
 pub fn say(notice: Str) { @notice = notice }

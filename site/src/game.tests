@@ -75,7 +75,7 @@ fn expect_screen(tab: BrowserTab, session: Session) {
 
   has_won = session.whole().has_arrived()
   expect tab.texts(css(".tools > *")).join(", ")
-    == "Undo, Cut here, Start over, {if has_won { "Replay, Next maze" } else { "Hint" }}"
+    == "Undo, Cut here, Start over, {if has_won { "Replay, Edit a copy, Next maze" } else { "Hint" }}"
   expect tab.is_disabled("Undo") == session.undone_to.is_empty()
   expect tab.is_disabled("Cut here") == (session.now.shown == session.now.route.size)
 }

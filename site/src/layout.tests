@@ -117,17 +117,17 @@ test "a maze that's picked from the foot of a sideways page opens on its first s
   expect_first_screen(tab, 568, 320)
 }
 
-test "all five buttons of a won maze can be read whole, and Next maze is the largest" {
+test "all six buttons of a won maze can be read whole, and Next maze is the largest" {
   tab = open_maze(2)
   keys(tab, answers[1])
   for (width, height) in [(360, 740), (568, 320), (320, 568), (700, 600), (1280, 800)] {
     tab.resize(width, height)
     boxes = tab.bounding_boxes(css(".tools > *"))
-    expect boxes.size == 5 and boxes[..4].all(box => box.width < boxes[4].width)
+    expect boxes.size == 6 and boxes[..5].all(box => box.width < boxes[5].width)
     expect not tab.overflows_horizontally(css("html, .tools, .tools > *"))
     expect_apart(boxes)
 
-    tab.scroll_by("Next maze", 0.0, boxes[4].y - F64(height) / 2.0)
+    tab.scroll_by("Next maze", 0.0, boxes[5].y - F64(height) / 2.0)
     expect tab.bounding_boxes(css(".tools > *")).all(box => is_in_window(box, width, height))
   }
 }

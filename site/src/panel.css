@@ -5,7 +5,10 @@
 
 .tools { display: flex; flex-wrap: wrap; gap: .5rem }
 .tools > * { flex: auto; height: 2.6rem; padding-inline: .6rem }
-.tools > .primary { width: 100% }
+
+/* These two share a row of their own. */
+.tools > .copy { width: 38% }
+.tools > .primary { width: 56% }
 
 @media (max-width: 42rem), (max-width: 56rem) and (orientation: portrait) {
   .story { margin: -.75rem 0; font-size: 1rem }

@@ -80,7 +80,7 @@ fn tools(tab: BrowserTab) -> List<Text> { tab.texts(css(".tools > *")) }
 test "a win keeps Undo, which takes back the last step and leaves the medal" {
   tab = open_tab("/?maze=2")
   keys(tab, "eenwnnws")
-  expect tools(tab) == ["Undo", "Cut here", "Start over", "Replay", "Next maze"]
+  expect tools(tab) == ["Undo", "Cut here", "Start over", "Replay", "Edit a copy", "Next maze"]
   expect tab.is_enabled("Undo") and tab.is_disabled("Cut here")
   expect tab.texts(css(".primary")) == ["Next maze"]
 

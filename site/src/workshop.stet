@@ -80,6 +80,8 @@ pub fn clear_notice() { @notice = none }
 
 pub fn start_new(size: Side) { change(Draft(size)) }
 
+pub fn start_from(original: Draft) { change(original) }
+
 pub fn toggle_wall(doorway: Spot) {
   var next = copy @current
   next.toggle_wall(doorway) catch clash {

@@ -14,3 +14,6 @@
 
 .fields { display: grid; grid-template-columns: minmax(0, 1fr) auto; gap: .5rem }
 .fields input { width: 100%; min-width: 0 }
+
+.copied { margin: 0; color: var(--bell); font-size: .875rem }
+#link { width: 100%; font-family: monospace; word-break: break-all }

@@ -1,14 +1,19 @@
 // The workshop's board, and all that's beside it.
+import browser
 import icons { Icon }
+import router
 import ./bench { Bench }
-import ./draft { Period, sides }
+import ./copier { Copier }
+import ./draft { Draft, Period, sides }
 import ./draft_words
 import ./gate_form { GateForm }
+import ./link
 import ./tools { Tool }
 import ./workshop
 
 pub view Workshop() {
   var shows_ways = false
+  live is_playable = workshop.verdict is some(:one_way(_))
 
   <title>"Workshop · The Cord Jams the Gates"</title>
   <main class="workshop">
@@ -16,7 +21,7 @@ pub view Workshop() {
     <aside>
       <hgroup>
         <h2>{workshop.current.shown_title()}</h2>
-        <p class="verdict" class.good={workshop.verdict is some(:one_way(_))} role="status">
+        <p class="verdict" class.good={@is_playable} role="status">
           if workshop.verdict is some(given) { {draft_words.verdict(given)} } else { "Judging…" }
         </p>
       </hgroup>
@@ -38,7 +43,18 @@ pub view Workshop() {
         <button aria-pressed={@shows_ways} on.click={@shows_ways = not @shows_ways}>
           <Icon name={icons.route}/>"Show the way"
         </button>
+        <button disabled={not @is_playable} on.click={copy_link()}>
+          <Icon name={icons.link}/>"Copy link"
+        </button>
+        <button
+          class="primary"
+          disabled={not @is_playable}
+          on.click={router.push(link.address(workshop.current))}
+        >
+          <Icon name={icons.play}/>"Play"
+        </button>
       </div>
+      <CopiedLink/>
       <Fields/>
       <div class="buttons" role="group" aria-label="New">
         for side in sides {
@@ -47,6 +63,34 @@ pub view Workshop() {
       </div>
     </aside>
   </main>
+}
+
+data Copying { draft: Draft, url: Text, has_worked: Bool }
+
+var copying: Copying? = none
+
+action copy_link() {
+  restart if running
+
+  draft = workshop.current
+  url = "{window.origin}{window.location.pathname}{link.address(draft)}"
+  has_worked = (await Copier.write(url)) is :copied
+  @copying = Copying { draft, url, has_worked }
+  if not has_worked { Window.focus("link") }
+}
+
+// An earlier draft's link is never shown as this one's.
+view CopiedLink() {
+  if @copying is some(last) and last.draft == workshop.current {
+    if last.has_worked {
+      <p class="copied" role="status">"The link has been copied."</p>
+    } else {
+      <label>
+        "This browser wouldn't copy the link, so here it is"
+        <textarea id="link" readonly value={last.url}></textarea>
+      </label>
+    }
+  }
 }
 
 view Fields() {
