@@ -20,15 +20,24 @@ nav { display: flex; align-items: center; gap: .4rem }
 .medal.solved { border-color: #b4552d; background: #a04622; color: #fff }
 .medal.unaided { border-color: var(--bell); background: var(--bell); color: var(--night) }
 
+.shelf { padding-top: .75rem; border-top: 1px solid var(--line) }
+.shelf h3 { margin: 0 0 .25rem; font-size: 1.2rem; font-weight: 500 }
+.shelf p { margin: 0; color: var(--faint); font-size: .875rem }
+.shelf ul, .shelf li { margin: 0; padding: 0; list-style: none }
+.shelf a { display: flex; align-items: center; gap: .6rem; padding: .3rem 0; color: inherit; text-decoration: none }
+.shelf a:hover bdi { text-decoration: underline }
+.shelf bdi { min-width: 0; white-space: pre-wrap; overflow-wrap: anywhere }
+.shelf small { flex: none; margin-left: auto; color: var(--faint) }
+
 @media (max-width: 42rem), (max-width: 56rem) and (orientation: portrait) {
   nav { order: 1; width: 100%; justify-content: space-between; gap: 2px; padding: .2rem 0 .6rem }
-  .medal { flex: 0 1 2rem; min-width: 0; height: auto; aspect-ratio: 1; font-size: .75rem }
+  nav .medal { flex: 0 1 2rem; min-width: 0; height: auto; aspect-ratio: 1; font-size: .75rem }
   .medal[aria-current] { box-shadow: 0 0 0 2px var(--cord) }
 }
 
 /* A phone held sideways, as in style.css. */
 @media (min-width: 500px) and (max-width: 960px) and (max-height: 450px) {
   nav { order: 1; flex-wrap: wrap; justify-content: start; width: 100%; gap: .25rem; padding: .2rem 0 .75rem }
-  .medal { flex: none; width: 1.8rem; height: 1.8rem; font-size: .75rem }
+  nav .medal { flex: none; width: 1.8rem; height: 1.8rem; font-size: .75rem }
   .medal[aria-current] { box-shadow: 0 0 0 2px var(--cord) }
 }

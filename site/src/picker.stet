@@ -1,9 +1,11 @@
-// The row of chambers, which also shows the ones that have been solved.
+// The row of chambers and the shelf of made mazes, which also show the ones that have been solved.
 import icons { Icon }
 import ./chambers { chambers }
 import ./game
 import ./levels
+import ./link
 import ./progress { Visit }
+import ./shelf
 
 pub view Picker() {
   <nav aria-label="Mazes">
@@ -32,6 +34,33 @@ pub view Picker() {
       <Icon name={icons.infinity}/>
     </a>
   </nav>
+}
+
+pub view Shelf() {
+  live items = shelf.listed()
+
+  <section class="shelf" aria-labelledby="shelf">
+    <h3 id="shelf">"Shelf"</h3>
+    if @items.is_empty() { <p>"Each made maze that you open is kept here."</p> }
+    <ul>
+      for item in @items {
+        (title, size) = (item.draft.shown_title(), item.draft.maze.size)
+        <li>
+          <a href={link.address(item.draft)} aria-label="{title}{standing(item.visit)}">
+            <span
+              class="medal"
+              class.solved={item.visit.is_solved}
+              class.unaided={item.visit.is_solved and not item.visit.had_hint}
+            >
+              if item.visit.is_solved { <Icon name={icons.check}/> }
+            </span>
+            <bdi>{title}</bdi>
+            <small>"{size} × {size}"</small>
+          </a>
+        </li>
+      }
+    </ul>
+  </section>
 }
 
 fn standing(visit: Visit) -> Str {

@@ -34,6 +34,17 @@ fn read_shelf(text: Str) -> Shelf? {
 
 pub fn read_again() { @saved.read_again() }
 
+pub data Shelved { key maze: Text, draft: Draft, visit: Visit }
+
+// An entry whose maze is damaged is left out.
+pub fn listed() -> List<Shelved> {
+  @saved.value.entries.filter_map(entry => {
+    var draft = try link.read(entry.maze)
+    draft.title = entry.title
+    Shelved { maze: entry.maze, draft, visit: entry.visit }
+  })
+}
+
 pub fn visit(draft: Draft) -> Visit {
   maze = link.maze_code(draft)
   @saved.value.entries.first_where(it => it.maze == maze)?.visit else Visit {}

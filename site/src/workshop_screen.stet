@@ -8,6 +8,7 @@ import ./draft { Draft, Period, sides }
 import ./draft_words
 import ./gate_form { GateForm }
 import ./link
+import ./picker { Shelf }
 import ./tools { Tool }
 import ./workshop
 
@@ -61,6 +62,7 @@ pub view Workshop() {
           <button on.click={workshop.start_new(side)}>"New {side} × {side}"</button>
         }
       </div>
+      <Shelf/>
     </aside>
   </main>
 }
