@@ -42,6 +42,7 @@ h1, h2, h3 { font-family: var(--font-heading); letter-spacing: 0 }
 .top h1 { margin: 0 auto 0 0; font-size: 1.3rem; font-weight: 500 }
 
 .settings { display: flex; gap: .25rem }
+.settings [aria-current] { box-shadow: inset 0 0 0 2px var(--cord) }
 .settings [aria-pressed=true]:not(:hover) { background: none }
 
 main {
@@ -73,7 +74,10 @@ dl.keys { display: grid; grid-template-columns: repeat(auto-fill, minmax(13rem, 
 /* On a narrow screen the title goes above the board, and the rest of the panel below it. */
 @media (max-width: 42rem), (max-width: 56rem) and (orientation: portrait) {
   .top { gap: .25rem; padding: .4rem .75rem 0 }
-  .top h1 { font-size: 1.1rem }
+  .top h1 { flex: 1; font-size: 1.1rem }
+  .settings { gap: 0 }
+  .settings a { padding-inline: .4rem; font-size: .8125rem }
+  .settings a svg { display: none }
   main { grid-template-columns: minmax(0, 38rem); align-content: start; gap: .75rem; padding: .75rem }
   aside { display: contents }
   aside hgroup { order: -1 }
@@ -106,7 +110,7 @@ dl.keys { display: grid; grid-template-columns: repeat(auto-fill, minmax(13rem, 
   aside .lesson { order: 1; margin-top: .2rem; font-size: .875rem; line-height: 1.35 }
 
   .top { order: 1; gap: .25rem; margin: 0 .75rem; padding: .4rem 0 0; border-top: 1px solid var(--line); border-bottom: 0 }
-  .top h1 { flex: 1; font-size: 1rem }
+  .top h1 { flex: 1 0 auto; font-size: 1rem }
 }
 
 @media (prefers-reduced-motion: reduce) {

@@ -9,8 +9,15 @@ form {
 }
 
 h3 { margin: 0; font-size: 1.05rem; font-weight: 500 }
-label { grid-template-columns: 4.6rem minmax(0, 1fr); align-items: center; gap: .4rem; margin: 0 }
-select { width: 100%; min-width: 0 }
+label { display: grid; grid-template-columns: 4.6rem minmax(0, 1fr); align-items: center; gap: .4rem; margin: 0 }
+select { grid-column: 2; width: 100%; min-width: 0 }
 
 .choices { display: flex; gap: .5rem; margin: .2rem 0 0 }
 .choices > * { flex: auto; padding-inline: .5rem }
+
+/* Beside the board on a small phone, the longest choice needs most of the row. */
+@media (min-width: 500px) and (max-width: 660px) and (max-height: 450px) {
+  form { gap: .25rem; padding: .4rem }
+  label { grid-template-columns: 2.4rem minmax(0, 1fr); gap: .25rem; font-size: .75rem; line-height: 1.1 }
+  select { padding-left: .3rem; font-size: .75rem }
+}

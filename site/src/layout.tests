@@ -1,9 +1,9 @@
 // Measures the page in Chromium, in windows of many sizes.
 import random
 import test_tabs { BoundingBox, BrowserTab, becomes_true, css, open_tab }
-import ./draft_helpers { gated_spiral, spiral, spiral_answer, titled }
+import ./draft_helpers { chamber_copy, gated_spiral, post_of, spiral, spiral_answer, titled }
 import ./helpers { answers }
-import ./page_helpers { Silence, drag, drawn_cord, keys, open_link }
+import ./page_helpers { Silence, click_on, drag, drawn_cord, keys, open_link, verdict }
 import ./published { published }
 import ./speaker { Speaker }
 
@@ -170,4 +170,41 @@ test "on a phone, the longest made maze is wholly in view, and none of its 20 be
   }
 
   expect tab.texts(css("#step")) == ["Step 40"]
+}
+
+const workshop_parts =
+  "h1, h2, h3, nav a, button, .button, .verdict, .prompt, input, select, .shelf a"
+
+test "on a phone held either way, all of the workshop can be reached, and nothing overlaps" {
+  set_time_limit(3m)
+  (width, height) = each((320, 568), (360, 740), (568, 320), (667, 375), (932, 430))
+  tab = open_link(titled(chamber_copy(12), "W".repeat(40)))
+  keys(tab, answers[11])
+  tab.click("Edit a copy")
+  tab.resize(width, height)
+  _ = verdict(tab)
+  boxes = tab.bounding_boxes(css("#bench, .verdict"))
+  expect boxes.size == 2 and boxes.all(box => is_in_window(box, width, height))
+
+  // Picking a post brings its form into view, and a refusal brings its reason.
+  tab.click("Gates")
+  click_on(tab, post_of("A7"))
+  expect is_in_window(tab.bounding_box(css("form")), width, height)
+  tab.type("Motion", "wheels")
+  tab.click("Hang gate")
+  expect is_in_window(tab.bounding_box(css(".refused")), width, height)
+  expect not tab.overflows_horizontally(css("html, .buttons, .buttons > *, form, .shelf"))
+
+  tab.scroll_by(css(".refused"), 0.0, -2000.0)
+  var unseen = List.filled_by(tab.count(css(workshop_parts)), i => i)
+  for _ in 0..10 {
+    (board, others) = (tab.bounding_box(css("#bench")), tab.bounding_boxes(css(workshop_parts)))
+    if width > height { expect is_in_window(board, width, height) }
+    expect_apart(others + [board])
+    unseen.retain(i => not is_in_window(others[i], width, height))
+    if unseen.is_empty() { break }
+    tab.scroll_by(css(if width > height { "#bench" } else { "form" }), 0.0, 150.0)
+  }
+
+  expect unseen == []
 }

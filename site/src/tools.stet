@@ -124,7 +124,7 @@ pub fn press_on_board(event: KeyEvent) {
   } else if spot.y == workshop.current.maze.entrance.y {
     pick_up(:entrance)
   } else {
-    return workshop.say("The entrance has to be in the bottom row.")
+    return workshop.refuse("The entrance has to be in the bottom row.")
   }
 
   use_at(spot)

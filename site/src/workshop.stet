@@ -74,7 +74,11 @@ fn forget_changes() {
   (@notice, @is_typing) = (none, false)
 }
 
-pub fn say(notice: Str) { @notice = notice }
+// On a phone, the place for the reason may have been scrolled away.
+pub fn refuse(reason: Str) {
+  @notice = reason
+  Window.scroll_into_view("prompt")
+}
 
 pub fn clear_notice() { @notice = none }
 
@@ -85,8 +89,7 @@ pub fn start_from(original: Draft) { change(original) }
 pub fn toggle_wall(doorway: Spot) {
   var next = copy @current
   next.toggle_wall(doorway) catch clash {
-    @notice = "No wall can go there: {draft_words.clash(clash)}."
-    return
+    return refuse("No wall can go there: {draft_words.clash(clash)}.")
   }
 
   change(next)
@@ -96,7 +99,7 @@ pub fn toggle_wall(doorway: Spot) {
 pub fn hang(gate: Gate) -> Bool {
   var next = copy @current
   next.hang(gate) catch clash {
-    @notice = "Two gates can't share a doorway: {draft_words.clash(clash)}."
+    refuse("Two gates can't share a doorway: {draft_words.clash(clash)}.")
     return false
   }
 

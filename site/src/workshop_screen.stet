@@ -4,7 +4,7 @@ import icons { Icon }
 import router
 import ./bench { Bench }
 import ./copier { Copier }
-import ./draft { Draft, Period, sides }
+import ./draft { Draft, Period, longest_title, sides }
 import ./draft_words
 import ./gate_form { GateForm }
 import ./link
@@ -36,7 +36,7 @@ pub view Workshop() {
           <Icon name={icons.undo_2}/>"Undo"
         </button>
       </div>
-      <p class="prompt" class.refused={workshop.notice is not none} role="status">
+      <p id="prompt" class="prompt" class.refused={workshop.notice is not none} role="status">
         {workshop.notice else tools.tool.prompt}
       </p>
       if tools.planned is some(gate) { <GateForm gate={gate}/> }
@@ -100,12 +100,14 @@ view Fields() {
     <label>
       "Title"
       <input
+        aria-label="Title"
         placeholder="Untitled maze"
         autocomplete="off"
         value={Text(workshop.current.title)}
         on.input={workshop.type_title(value)}
         on.blur={workshop.stop_typing()}
       />
+      <small>"Up to {longest_title} characters"</small>
     </label>
     <label>
       "Bell"
