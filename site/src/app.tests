@@ -34,6 +34,19 @@ test "the help's pictures show what they say, and keys don't play behind it" {
   expect tab.texts(css("#step")) == ["Step 1"]
 }
 
+test "the help explains the workshop and its keys, which don't edit behind it" {
+  tab = open_tab("/?workshop")
+  tab.click("New 7 × 7")
+  tab.click("How to play")
+  for words in ["The workshop", "edit a copy", "Show the way", "shelf", "Change what's there"] {
+    expect tab.has_text(css("dialog"), words)
+  }
+
+  tab.press("z")
+  tab.press("escape")
+  expect tab.is_enabled("Undo")
+}
+
 test "the page fits a phone" {
   tab = open_tab("/?maze=12")
   tab.resize(340, 700)
@@ -43,5 +56,5 @@ test "the page fits a phone" {
 
 test "no run of clicks and keys breaks the page" {
   set_time_limit(120s)
-  open_tab("/?maze=4").run_random_steps(60)
+  open_tab(each("/?maze=4", "/?workshop")).run_random_steps(60)
 }

@@ -2,6 +2,7 @@
 
 header { display: flex; align-items: center; justify-content: space-between }
 h2 { margin: 0; font-size: 1.7rem; font-weight: 500 }
+h3 { margin: 1.5rem 0 0; font-size: 1.3rem; font-weight: 500 }
 p, figcaption { color: var(--faint); font-size: .95rem; line-height: 1.45 }
 b { color: var(--parchment) }
 

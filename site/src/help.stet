@@ -3,8 +3,10 @@ import widgets/dialog
 import widgets/shortcuts
 import ./board { Scene }
 import ./chambers { chambers }
+import ./draft { longest_way }
 import ./grid { Heading }
 import ./keyboard
+import ./tools
 import ./walk { Walk }
 
 pub view Help(on.close) {
@@ -34,6 +36,20 @@ pub view Help(on.close) {
       "Drag the ball backward to reel the cord in. To look back without losing any, drag along the cord or move the slider. If you walk off from there, the rest is dropped."
     </p>
     <shortcuts.Sheet class="keys" commands={keyboard.commands}/>
+    <h3>"The workshop"</h3>
+    <p>
+      <b>"Make your own maze. "</b>
+      "Open Workshop, and start a new draft, or win any maze and edit a copy. Choose Walls, Gates or Entrance, and then pick a place on the board. A gate needs its doorways to itself, so it takes down their walls. You can also set the bell and give a title. Undo takes back each change, until you reload."
+    </p>
+    <p>
+      <b>"Leave just one shortest way. "</b>
+      "After each change, the workshop counts the shortest ways of up to {longest_way} steps. Show the way draws one, or two if there are several, and isn't a hint."
+    </p>
+    <p>
+      <b>"Then play it, or copy its link. "</b>
+      "The cord is exactly as long as that way, and the link holds the whole maze. Each made maze that you open goes on the workshop's shelf, with its medal."
+    </p>
+    <shortcuts.Sheet class="keys" commands={tools.commands}/>
   </dialog.Dialog>
 }
 
