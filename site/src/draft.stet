@@ -19,6 +19,19 @@ pub type Title = Text where it.char_count() <= longest_title
 pub data Clash { gate: Gate, doorway: Spot }
 
 pub type Draft { pub readonly maze: Maze, pub title: Title = "" }
+  // No gate ever swings into a wall, or into a doorway that another gate ever shuts.
+  claim every gate in @maze.gates {
+    every moves: Size { @maze.doorways.has(gate.doorway(moves)) }
+  }
+  claim every gate in @maze.gates {
+    every other in @maze.gates {
+      other == gate or (other.post != gate.post and not meet(gate, other))
+    }
+  }
+
+spec fn meet(gate: Gate, other: Gate) -> Bool {
+  any doorway: Spot { gate.ever_shuts(doorway) and other.ever_shuts(doorway) }
+}
 
 pub fn Draft.new(size: Side) -> Draft {
   Draft {
@@ -72,6 +85,15 @@ pub fn Draft.gate_on(self, post: Spot) -> Gate? { @maze.gates.first_where(it => 
 // Builds a wall in an inner doorway, or removes the one that's there.
 pub fn Draft.toggle_wall(edit self, doorway: Spot) {
   require @maze.contains(doorway) and doorway.is_doorway()
+  claim fails == any gate in old @maze.gates { gate.ever_shuts(doorway) }
+  claim if fails { identical(self, old self) }
+  claim if succeeds {
+    every spot: Spot {
+      @maze.doorways.has(spot) == (old @maze.doorways.has(spot) != (spot == doorway))
+    }
+  }
+
+  claim @maze.gates == old @maze.gates
 
   for gate in @maze.gates {
     if gate.doorways().has(doorway) { fail Clash { gate, doorway } }
@@ -87,18 +109,44 @@ pub fn Draft.toggle_wall(edit self, doorway: Spot) {
 // Hangs a gate in place of any that's on its post, and takes down the walls in its doorways.
 pub fn Draft.hang(edit self, gate: Gate) {
   require @maze.contains(gate.post) and gate.post.is_post()
+  claim fails == any other in old @maze.gates { other.post != gate.post and meet(gate, other) }
+  claim if fails { identical(self, old self) }
+  claim if succeeds {
+    @maze.gates == (old @maze.gates).filter(it => it.post != gate.post) + [gate]
+  }
 
-  doorways = gate.doorways()
+  claim if succeeds {
+    every spot: Spot {
+      @maze.doorways.has(spot) == (old @maze.doorways.has(spot) or gate.ever_shuts(spot))
+    }
+  }
+
   for other in @maze.gates {
-    if other.post == gate.post { continue }
-    for doorway in other.doorways() {
-      if doorways.has(doorway) { fail Clash { gate: other, doorway } }
+    if other.post != gate.post and shared_doorway(gate, other) is some(doorway) {
+      fail Clash { gate: other, doorway }
     }
   }
 
   @remove_gate(gate.post)
-  for doorway in doorways { @maze.doorways.add(doorway) }
+  open(edit @maze.doorways, gate)
   @maze.gates.push(gate)
+}
+
+fn shared_doorway(gate: Gate, other: Gate) -> Spot? {
+  claim (result is not none) == meet(gate, other)
+  claim if result is some(doorway) { gate.ever_shuts(doorway) and other.ever_shuts(doorway) }
+
+  other.doorways().first_where(it => gate.doorways().has(it))
+}
+
+fn open(edit doorways: Set<Spot>, gate: Gate) {
+  claim every spot: Spot {
+    doorways.has(spot) == (old doorways.has(spot) or gate.ever_shuts(spot))
+  }
+
+  claim every moves: Size { doorways.has(gate.doorway(moves)) }
+
+  for doorway in gate.doorways() { doorways.add(doorway) }
 }
 
 pub fn Draft.remove_gate(edit self, post: Spot) { @maze.gates.retain(it => it.post != post) }

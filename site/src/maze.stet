@@ -55,9 +55,15 @@ pub proof fn a_move_is_a_quarter_turn(gate: Gate, moves: Size) {
   claim next != now
 }
 
+// A gate has been everywhere that it goes within four moves.
+pub spec fn Gate.ever_shuts(self, doorway: Spot) -> Bool {
+  any moves in 0..4 { @doorway(moves) == doorway }
+}
+
 // Every doorway that the gate ever shuts.
 pub fn Gate.doorways(self) -> List<Spot> {
   claim every moves: Size { result.has(@doorway(moves)) }
+  claim every doorway: Spot { result.has(doorway) == @ever_shuts(doorway) }
 
   List.filled_by(if @motion == :wheels { 4 } else { 2 }, moves => @doorway(moves))
 }

@@ -3,19 +3,80 @@ import ./grid { Heading, Spot }
 import ./maze { Maze }
 import ./walk { Walk }
 
+// The center is at 0, and a room that has a doorway into a listed one is at most one step farther.
+// So no walk is shorter than these distances say.
+pub spec fn never_overstates(distances: Map<Spot, Int>, maze: Maze) -> Bool {
+  distances.get(maze.center()) == 0
+    and every room, steps in distances { steps >= 0 and leads_out(distances, maze, room, steps) }
+}
+
+spec fn leads_out(distances: Map<Spot, Int>, maze: Maze, room: Spot, steps: Int) -> Bool {
+  every heading: Heading {
+    every next: Spot {
+      if opens_onto(maze, room, heading, next) {
+        distances.get(next) is some(far) and far <= steps + 1
+      }
+    }
+  }
+}
+
+// This doesn't use `beside` or `beyond`, which could overflow.
+pub spec fn opens_onto(maze: Maze, room: Spot, heading: Heading, next: Spot) -> Bool {
+  next.x == room.x + 2 * heading.dx
+    and next.y == room.y + 2 * heading.dy
+    and any doorway in maze.doorways {
+      doorway.x == room.x + heading.dx and doorway.y == room.y + heading.dy
+    }
+}
+
+// The queue has just the rooms that have been found, in order of their distance.
+spec fn is_queue_of(queue: [(Spot, Int)], found: Map<Spot, Int>) -> Bool {
+  (every room, steps in found { steps >= 0 and queue.has((room, steps)) })
+    and (every i, entry in queue {
+      found.get(entry.0) == entry.1 and every j in 0..i { queue[j].1 <= entry.1 }
+    })
+}
+
 // How many steps each room is from the center if there were no gates. A room that's walled off
 // from it is left out.
 pub fn distances(maze: Maze) -> Map<Spot, Int> {
-  var found = Map<Spot, Int>(), waiting = Deque<(Spot, Int)>()
+  claim never_overstates(result, maze)
+
+  var found = Map<Spot, Int>(), queue: List<(Spot, Int)> = [(maze.center(), 0)], done = 0
   found[maze.center()] = 0
-  waiting.push_back((maze.center(), 0))
-  while waiting.pop_front() is some((room, steps)) {
-    for heading in Heading.all {
+  while done < queue.size {
+    invariant found.get(maze.center()) == 0
+      and is_queue_of(queue, found)
+      and 0 <= done <= queue.size
+    invariant done == queue.size or every entry in queue { entry.1 <= queue[done].1 + 1 }
+    invariant every i in 0..done { leads_out(found, maze, queue[i].0, queue[i].1) }
+
+    (room, steps) = queue[done]
+    spec before = found
+    spec queued = queue
+    for i, heading in Heading.all {
+      invariant every other: Spot {
+        not before.has(other) or found.get(other) == before.get(other)
+      }
+
+      invariant is_queue_of(queue, found)
+        and queued.size <= queue.size
+        and queue[..queued.size] == queued
+      invariant every entry in queue { entry.1 <= steps + 1 }
+      invariant every side: Heading {
+        every other: Spot {
+          if Int(side) < i and opens_onto(maze, room, side, other) { found.has(other) }
+        }
+      }
+
       next = room.beyond(heading)
       if not maze.doorways.has(room.beside(heading)) or found.has(next) { continue }
       found[next] = steps + 1
-      waiting.push_back((next, steps + 1))
+      queue.push((next, steps + 1))
     }
+
+    prove leads_out(found, maze, room, steps)
+    done += 1
   }
 
   found

@@ -176,6 +176,14 @@ pub fn Walk.up_to(self, step: Size) -> Walk {
   earlier
 }
 
+// The same walk, in the same maze but for the length of its cord.
+pub fn Walk.with_cord(self, cord_length: Size) -> Walk {
+  require @steps.size <= cord_length
+  claim result.steps == @steps and identical(result.maze, Maze { ..@maze, cord_length })
+
+  Walk { maze: Maze { ..@maze, cord_length }, steps: @steps, cord: @cord }
+}
+
 // Follows a route for as long as the rules allow.
 pub fn Walk.along(maze: Maze, route: [Heading]) -> Walk {
   claim identical(result.maze, maze) and result.steps.size <= route.size
@@ -229,7 +237,7 @@ pub proof fn a_saved_walk_comes_back(walk: Walk) {
 }
 
 // A walk that has gone part of another's way may take that one's next step.
-proof fn a_step_can_be_taken_again(whole: Walk, part: Walk) {
+pub proof fn a_step_can_be_taken_again(whole: Walk, part: Walk) {
   require identical(part.maze, whole.maze) and part.steps.size < whole.steps.size
   require part.steps == whole.steps[..part.steps.size]
   claim part.may_go(whole.steps[part.steps.size].heading)
