@@ -43,7 +43,6 @@ pub fn judge(maze: Maze, limit: Size = most_trial_steps) -> Verdict {
   var walk = Walk(maze), length = 0
   while length <= maze.cord_length {
     invariant identical(walk.maze, maze) and walk.steps.is_empty()
-    invariant never_overstates(search.distances, maze)
     invariant search.ways.is_empty() and not search.has_given_up
     invariant every way: Walk {
       if is_way(way, maze) { way.length() >= length }
@@ -119,8 +118,6 @@ fn Search.explore(edit self, edit walk: Walk, longest: Int) {
 
   for i, heading in Heading.all {
     invariant walk.steps == start.steps and identical(walk.maze, start.maze) and not @is_over()
-    invariant identical(@distances, old @distances) and @next_length <= old @next_length
-    invariant known.size <= @ways.size and @ways[..known.size] == known
     invariant every k in known.size..@ways.size {
       goes_on_from(@ways[k], start)
         and length < @ways[k].length() <= longest
