@@ -60,7 +60,7 @@ pub view Bench(shows_ways: Bool) {
 
 // The columns' letters and the rows' numbers, on the frame.
 view Names(size: Int) {
-  <path class="margin" d="M0-1h{2 * size}v1H0zM-1 0h1v{2 * size}h-1z"/>
+  <path class="margin" d="M-.1-1h{2 * size}.2v1H-.1zM-1-.1h1v{2 * size}.2h-1z"/>
   <g class="names" aria-hidden="true">
     for i in 0..size {
       <text x={2 * i + 1} y="-.56">{draft_words.column_name(i)}</text>

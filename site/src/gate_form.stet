@@ -48,13 +48,12 @@ pub view GateForm(gate: Gate) {
   </form>
 }
 
-// Each of these disables the button that did it, which would leave the focus with nowhere to be.
+// Each of these disables or removes the button that did it, which would leave the focus with nowhere to be.
 fn hang(gate: Gate) {
   if workshop.hang(gate) { Window.focus("bench") }
 }
 
 fn remove(gate: Gate) {
   workshop.remove_gate(gate.post)
-  tools.pick_up(:gates)
   Window.focus("bench")
 }

@@ -42,11 +42,12 @@ pub live hung: Gate? = if @planned is some(gate) {
   none
 }
 
-// After an Undo, the form shows the gate as it is again.
-task follow_hung_gate {
-  restart on @hung
+// After any change, the form shows the gate that's on its post, or closes if there's none. So a
+// gate that Undo has taken away doesn't linger as a sketch.
+task follow_draft {
+  restart on workshop.current.maze
 
-  if @hung is some(gate) { @sketch = gate }
+  @sketch = @hung
 }
 
 pub fn places(size: Int) -> List<Spot> {

@@ -36,7 +36,7 @@ test "a gate takes a wall's place, refuses a wall and a wheel, and goes at one U
   expect all_saved(tab) == before and tab.count(css(real_gates)) == 1
 
   tab.click("Undo")
-  expect tab.count(css(real_gates)) == 0
+  expect tab.count(css(".gate, form")) == 0
     and drawn_walls(tab) == shapes.walls(walled(5, "C3-C4").maze)
   expect prompt(tab) == Tool.gates.prompt
 }
