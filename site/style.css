@@ -95,6 +95,7 @@ dl.keys { display: grid; grid-template-columns: repeat(auto-fill, minmax(13rem, 
     padding-left: calc(var(--board) + .5rem);
   }
 
+  .toasts { max-width: 14.5rem }
   .page:has(.refusal) { padding-left: 0 }
 
   /* The fixed board is painted last, so a shadow would fall on the buttons beside it. */

@@ -1,4 +1,5 @@
 import icons { Icon }
+import widgets/toasts
 import widgets/tooltips
 import ./address
 import ./board { Board }
@@ -66,6 +67,7 @@ view Page() {
       <Playing/>
     }
     <tooltips.Tooltips/>
+    <toasts.ToastList/>
     if @shows_help { <Help on.close={@shows_help = false}/> }
   </div>
 }

@@ -16,7 +16,6 @@
 .fields small { color: var(--faint) }
 .fields input { width: 100%; min-width: 0 }
 
-.copied { margin: 0; color: var(--bell); font-size: .875rem }
 #link { width: 100%; font-family: monospace; word-break: break-all }
 
 /* The shelf can be any length, so on a desktop the board stays while the rest scrolls. */

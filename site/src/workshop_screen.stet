@@ -2,6 +2,7 @@
 import browser
 import icons { Icon }
 import router
+import widgets/toasts
 import ./bench { Bench }
 import ./copier { Copier }
 import ./draft { Draft, Period, longest_title, sides }
@@ -55,7 +56,7 @@ pub view Workshop() {
           <Icon name={icons.play}/>"Play"
         </button>
       </div>
-      <CopiedLink/>
+      <UncopiedLink/>
       <Fields/>
       <div class="buttons" role="group" aria-label="New">
         for side in sides {
@@ -67,31 +68,31 @@ pub view Workshop() {
   </main>
 }
 
-data Copying { draft: Draft, url: Text, has_worked: Bool }
+data Uncopied { draft: Draft, url: Text }
 
-var copying: Copying? = none
+var uncopied: Uncopied? = none
 
 action copy_link() {
   restart if running
 
   draft = workshop.current
   url = "{window.origin}{window.location.pathname}{link.address(draft)}"
-  has_worked = (await Copier.write(url)) is :copied
-  @copying = Copying { draft, url, has_worked }
-  if not has_worked { Window.focus("link") }
+  if (await Copier.write(url)) is :copied {
+    @uncopied = none
+    toasts.show("The link has been copied.", kind: :success)
+  } else {
+    @uncopied = Uncopied { draft, url }
+    Window.focus("link")
+  }
 }
 
 // An earlier draft's link is never shown as this one's.
-view CopiedLink() {
-  if @copying is some(last) and last.draft == workshop.current {
-    if last.has_worked {
-      <p class="copied" role="status">"The link has been copied."</p>
-    } else {
-      <label>
-        "This browser wouldn't copy the link, so here it is"
-        <textarea id="link" readonly value={last.url}></textarea>
-      </label>
-    }
+view UncopiedLink() {
+  if @uncopied is some(last) and last.draft == workshop.current {
+    <label>
+      "This browser wouldn't copy the link, so here it is"
+      <textarea id="link" readonly value={last.url}></textarea>
+    </label>
   }
 }
 
