@@ -26,7 +26,7 @@ been tried in Chromium.
 
 A win says how many gates the cord held open from afar. Those are the gates that would have been in
 the way if none were linked. A won maze keeps *Undo*, *Cut here* and *Start over*, which never
-change a medal, and has *Replay* and *Next maze* in place of *Hint*.
+change a medal, and has *Replay*, *Edit a copy* and *Next maze* in place of *Hint*.
 
 The browser keeps each maze's cord and your medals. Two tabs that have the same maze open share its
 cord. *Undo* doesn't outlast a reload, a change of maze, or a change to the cord in another tab.
@@ -47,21 +47,29 @@ window that's 500 to 960 px wide and at most 450 px high is laid out this way.
 empty one of 5, 7 or 9 rooms a side, and a won maze's *Edit a copy* replaces it with that maze and
 its title. Rooms are named by column and row, and a post by the room above it and to its left.
 
-- **Edit** the inner walls, the gates, the entrance, the bell and the title. Hanging a gate takes
-  down the walls in its doorways. A wall in a gate's doorway, or two gates that share a doorway, is
-  refused with the reason, and changes nothing.
-- **Undo** takes back each change, including *New* and *Edit a copy*, until a reload.
-- **The verdict** counts the shortest ways of up to 40 steps: one, more than one, or none. At a fixed
-  limit it says "Too open to judge" instead. *Show the way* draws one way or two, and isn't a hint.
+- **Edit** by choosing *Walls*, *Gates* or *Entrance*, and picking a place on the board. Or move the
+  cursor with the arrow keys, and press Enter. A post opens a form for its gate, which is only a
+  sketch until you hang it. Hanging a gate takes down the walls in its doorways, and removing it
+  doesn't put them back. A wall in a gate's doorway, or two gates that share a doorway, is refused
+  with the reason, and changes nothing.
+- **The title** has up to 40 characters, counted as Unicode code points, so a few emoji count as
+  several. Typing or pasting that would go past 40 is refused. One that's only spaces is blank.
+- **Undo** takes back each change, including *New* and *Edit a copy*, until a reload. A burst of
+  typing is one change. Two tabs share the draft, and a change in one ends the other's *Undo*.
+- **The verdict** counts the shortest ways of up to 40 steps: one, more than one, or none. It's "Too
+  open to judge" if the search would have to try more than **100,000 steps** in all. It runs in a
+  worker, so editing never waits. *Show the way* draws one way or two, stays on as you edit, and
+  isn't a hint.
 - **Play** and **Copy link** need a verdict of one way, and the cord is as long as that way. The link
-  holds the whole maze and its title. One that's damaged, or whose maze hasn't just one way, is
-  refused and saves nothing.
-- **The shelf** lists each made maze that you've opened, last opened first, with its latest title
-  and its medal.
+  is `/?made=` and a code that holds the whole maze and its title, 342 characters at most. One that's
+  damaged, or whose verdict isn't one way, is refused and saves nothing.
+- **The shelf** lists each made maze that you've opened, last opened first, with the title that it
+  was last opened under, and its medal.
 
 A made maze plays like any other, but has no *Next maze*. Its cord and medal are shared by every
-title of the same maze, and never with a chamber or a numbered maze. Damage to the saved draft, or to
-one entry of the shelf, costs nothing else.
+title of the same maze, and never with a chamber or a numbered maze. They're kept in its entry on the
+shelf. A damaged entry counts as never opened, and a damaged draft as a new one of 5. Neither costs
+anything else.
 
 ## The rules
 
@@ -95,6 +103,14 @@ These hold for every maze and every walk.
 12. In a maze that the builder makes, no gate swings into a wall.
 13. No sound is played unless the speaker has just said that the browser allows it. Nothing checks
     that its answer is right.
+14. In a draft, no gate swings into a wall, and no two share a doorway. A wall or a gate is refused
+    exactly when it would break that, and then the draft doesn't change.
+15. A verdict of one way, of more than one or of none is true, among all the walks that the rules
+    allow on the draft's cord, and the ways that it gives are the shortest. That any draft gets such
+    a verdict, and not "Too open to judge", is only tested. So is the count of gates held from afar.
+16. A draft that's let through to be played keeps its maze, which then has exactly one way through,
+    and that takes all of the cord. That every draft of one way is let through, and that the page
+    plays no other, are only tested.
 
 The proofs stop there. None covers the page's state, which passes these values around, or what's
 drawn from them. They say nothing about a call that panics, as one would on a coordinate near 2^63.
@@ -111,7 +127,9 @@ game's code.
 - **The layout.** Every chamber and six numbered mazes are measured in Chromium, in windows 568 to
   932 px wide and 320 to 430 px high: the four extremes, and others that are drawn. The board stays
   in view at 70% of the window's height or more, the gauges and the slider need no scrolling, the
-  rest can be reached, and nothing overlaps. No real phone has been tried.
+  rest can be reached, and nothing overlaps. The workshop is measured in five windows, upright and
+  sideways, and a maze of 20 bells in three. No real phone has been tried. The thumb's color and the
+  board's shadow were only looked at.
 - **The puzzles.** Each maze has exactly one way through, which takes all of the cord. From the
   second on, it needs the links, as defined under Choices. No two gates share a doorway,
   and none swings into a wall. This is checked on every chamber, and on about 200 drawn numbers,
@@ -122,6 +140,16 @@ game's code.
   altered only a rare maze could get past these.
 - **Damaged saves.** Drawn saves mix whole entries with damaged ones. The whole ones have to outlast
   a move and a reload, and show in a second tab.
+- **The judge's limit.** No chamber is too open, nor any maze that's one change away from one, and
+  the tests try them all. The hardest takes about 25,500 steps. They also judge drawn numbered mazes,
+  and compare the verdicts of drawn drafts with the model. No test times a verdict. By hand, in
+  Chromium on a server, the slowest link that was found took 0.3 s to load and refuse.
+- **Links.** Drawn drafts come back from their links. Three links that a separate program wrote are
+  pinned, as are each kind of gate, the judge's limit and the steps that it takes on chamber 12. One
+  link is refused at every shorter length, and with every change of one character.
+- **The workshop and the shelf:** editing by mouse, touch and keys, Undo, that an earlier draft's
+  verdict isn't shown, two tabs, and damage to the draft or to any one character of the shelf. The
+  tests only simulate the worker.
 - **The rest:** the solver, against trying every walk, what the page says, the pointer and the keys,
   medals, and saving, also from two tabs. The tests see which sound is asked for, but not how it sounds.
 
@@ -132,6 +160,8 @@ that the way holds a gate open from afar. That estimate can misjudge a wheel. So
 maze was judged once by the model, outside the tests. All were built within 35 tries, with one way
 through that a gate would shut if the gates weren't linked. The builder keeps its inexact estimate,
 since each number must keep its maze.
+
+A link is read only if writing its draft out again gives the very same code, checksum and all.
 
 ### Choices
 
@@ -151,12 +181,18 @@ It's all in site/src.
 | The rules | grid, maze, bell, walk, play |
 | Mazes | plan reads a drawing, chambers has twelve, builder makes more, and levels numbers them |
 | What follows from a walk | solver, jams, words, shapes |
-| State and input | game, progress, pointer, keyboard, cues, speaker |
+| Made mazes | draft, judge, made, link, draft_words |
+| State and input | address, game, progress, pointer, keyboard, cues, speaker |
+| The workshop's state and input | workshop, tools, shelf, copier |
 | Views | app, board, masonry, gates, cord, timeline, panel, picker, help |
+| The workshop's views | workshop_screen, bench, gate_form |
 
 A change to the builder, its recipes, the solver or `jams.held_gates` can change the numbered mazes,
-and so break links to them and the cords that were saved in them.
+and so break links to them and the cords that were saved in them. Links to made mazes depend on the
+form in link.stet, and on the judge never taking more steps for a maze than it does now.
 
-Of Stet's parts, it uses the look, icons, extra/undo, and the widgets dialog, shortcuts and tooltips.
-It leaves extra/zoomable, since that takes the drags and arrow keys that draw the cord. The timeline
-has one thumb, so it's the browser's own slider.
+Of Stet's parts, it uses the look, icons, extra/undo, and the widgets dialog, shortcuts, toasts and
+tooltips. It leaves extra/zoomable, since that takes the drags and arrow keys that draw the cord. It
+leaves tabs, since the workshop's tools share one board, which needs the arrow keys, and
+extra/data_table, since the shelf is a list of links in a fixed order. The timeline has one thumb, so
+it's the browser's own slider.
