@@ -48,7 +48,8 @@ pub view GateForm(gate: Gate) {
   </form>
 }
 
-// Each of these disables or removes the button that did it, which would leave the focus with nowhere to be.
+// Each of these disables or removes the button that did it, which would leave the focus with
+// nowhere to be.
 fn hang(gate: Gate) {
   if workshop.hang(gate) { Window.focus("bench") }
 }
