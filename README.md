@@ -142,8 +142,10 @@ game's code.
   a move and a reload, and show in a second tab.
 - **The judge's limit.** No chamber is too open, nor any maze that's one change away from one, and
   the tests try them all. The hardest takes about 25,500 steps. They also judge drawn numbered mazes,
-  and compare the verdicts of drawn drafts with the model. No test times a verdict. By hand, in
-  Chromium on a server, the slowest link that was found took 0.3 s to load and refuse.
+  and compare the verdicts of drawn drafts with the model. Outside the tests, a copy of every
+  numbered maze was judged once. Each had one way, and none took over 17,000 steps. No test times a
+  verdict. By hand, in Chromium on a server, the slowest link that was found took 0.3 s to load and
+  refuse.
 - **Links.** Drawn drafts come back from their links. Three links that a separate program wrote are
   pinned, as are each kind of gate, the judge's limit and the steps that it takes on chamber 12. One
   link is refused at every shorter length, and with every change of one character.
