@@ -1,7 +1,7 @@
 // A maze that a player is making, and the changes that can be made to it.
 import unicode
 import ./grid { Heading, Spot }
-import ./maze { Gate, Maze }
+import ./maze { Gate, Maze, Motion }
 
 // A draft's cord is this long, so no longer way counts.
 pub const longest_way = 40
@@ -17,6 +17,9 @@ pub type Title = Text where it.char_count() <= longest_title
 
 // The change needs a doorway that this gate shuts, at first or later.
 pub data Clash { gate: Gate, doorway: Spot }
+
+// A wheel always goes clockwise, so no gate is the mirror image of this one.
+pub data Unmirrorable { wheel: Gate }
 
 pub type Draft { pub readonly maze: Maze, pub title: Title = "" }
   // No gate ever swings into a wall, or into a doorway that another gate ever shuts.
@@ -159,3 +162,36 @@ pub fn Draft.move_entrance(edit self, column: Int) {
 }
 
 pub fn Draft.set_bell(edit self, steps: Period) { @maze.steps_per_bell = steps }
+
+// Flips the draft from left to right.
+pub fn Draft.mirror(edit self) {
+  if @maze.gates.first_where(it => it.motion == :wheels) is some(wheel) {
+    fail Unmirrorable { wheel }
+  }
+
+  size = @maze.size
+  @maze = Maze {
+    ..@maze,
+    entrance: @maze.entrance.mirrored(size),
+    doorways: mirrored_doorways(@maze.doorways, size),
+    gates: @maze.gates.map(it => mirrored_gate(it, size)),
+  }
+}
+
+fn mirrored_doorways(doorways: Set<Spot>, size: Int) -> Set<Spot> {
+  var mirrored = Set<Spot>()
+  for doorway in doorways { mirrored.add(doorway.mirrored(size)) }
+  mirrored
+}
+
+fn mirrored_gate(gate: Gate, size: Int) -> Gate {
+  require gate.motion != :wheels
+
+  motion: Motion = if gate.motion == :swings_clockwise {
+    :swings_counterclockwise
+  } else {
+    :swings_clockwise
+  }
+
+  Gate { ..gate, post: gate.post.mirrored(size), start: gate.start.mirrored(), motion }
+}

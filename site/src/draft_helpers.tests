@@ -117,6 +117,22 @@ pub fn changed(start: Draft, changes: [Change]) -> Draft {
   draft
 }
 
+pub fn mirrored(draft: Draft) -> Draft {
+  var image = copy draft
+  image.mirror() catch _ { panic("it has a wheel") }
+  image
+}
+
+// The same draft, with its wheels taken off.
+pub fn without_wheels(draft: Draft) -> Draft {
+  var rest = copy draft
+  for gate in draft.maze.gates {
+    if gate.motion == :wheels { rest.remove_gate(gate.post) }
+  }
+
+  rest
+}
+
 pub const odd_title = `<b>Θησεύς</b> & "co" #1 100%`
 
 // Chamber 2 with its entrance at D5, and that title.

@@ -61,6 +61,17 @@ pub fn Heading.turned(self, quarters: Int) -> Heading {
   }
 }
 
+// The same place, once a plan of `size` rooms a side has been flipped from left to right.
+pub fn Spot.mirrored(self, size: Int) -> Spot { Spot { x: 2 * size - @x, y: @y } }
+
+pub fn Heading.mirrored(self) -> Heading {
+  match self {
+    :east => :west
+    :west => :east
+    :north | :south => self
+  }
+}
+
 expect Heading.west.turned(1) == :north
 expect Heading.north.turned(-1) == :west
 expect Heading.east.turned(6) == :west
