@@ -71,9 +71,9 @@ its title. Rooms are named by column and row, and a post by the room above it an
 - **Undo** takes back each change, including *New* and *Edit a copy*, until a reload. A burst of
   typing is one change. Two tabs share the draft, and a change in one ends the other's *Undo*.
 - **The verdict** counts the shortest ways of up to 40 steps: one, more than one, or none. It's "Too
-  open to judge" if the search would have to try more than **100,000 steps** in all. It runs in a
-  worker, so editing never waits. *Show the way* draws one way or two, stays on as you edit, and
-  isn't a hint.
+  open to judge" if the search would have to try more than **100,000 steps** in all, whether it tries
+  left or right first. It runs in a worker, so editing never waits. *Show the way* draws one way or
+  two, stays on as you edit, and isn't a hint.
 - **Play** and **Copy link** need a verdict of one way, and the cord is as long as that way. The link
   is `/?made=` and a code that holds the whole maze and its title, 342 characters at most. One that's
   damaged, or whose verdict isn't one way, is refused and saves nothing.

@@ -49,7 +49,16 @@ pub fn judge(maze: Maze, limit: Size = most_trial_steps) -> Verdict {
     }
 
     search.next_length = maze.cord_length + 1
-    search.explore(edit walk, length)
+    steps_to_spare = search.steps_to_spare
+    search.explore(edit walk, length, :east_first)
+
+    // How soon a second way turns up depends on which side is tried first. So the other side gets
+    // the same chance, or a maze and its mirror image could have different verdicts.
+    if search.has_given_up {
+      search = Search { ..search, steps_to_spare, has_given_up: false, ways: [] }
+      search.explore(edit walk, length, :west_first)
+    }
+
     if search.ways is [first, second, ..] { return :several_ways(first, second) }
     if search.has_given_up { return :too_open }
     if search.ways is [way] { return :one_way(way) }
@@ -68,6 +77,13 @@ type Search {
   ways: List<Walk> = [],
 }
 
+type Order = east_first | west_first
+
+// Headings are tried clockwise from north, but with `:west_first`, east and west change places.
+fn Order.swapped(self, heading: Heading) -> Heading {
+  if self == :west_first { heading.mirrored() } else { heading }
+}
+
 spec fn goes_on_from(way: Walk, walk: Walk) -> Bool {
   is_way(way, walk.maze)
     and walk.steps.size <= way.steps.size
@@ -83,7 +99,7 @@ spec fn Search.accounts_for(self, way: Walk, longest: Int) -> Bool {
 }
 
 // Finds the ways on from this walk that are no longer than `longest`.
-fn Search.explore(edit self, edit walk: Walk, longest: Int) {
+fn Search.explore(edit self, edit walk: Walk, longest: Int, order: Order) {
   proved require never_overstates(@distances, walk.maze) and not @is_over()
   spec start = old walk
   spec known = old @ways
@@ -116,20 +132,23 @@ fn Search.explore(edit self, edit walk: Walk, longest: Int) {
 
   if walk.has_arrived() { return @ways.push(walk) }
 
-  for i, heading in Heading.all {
+  for i, turn in Heading.all {
     invariant walk.steps == start.steps and identical(walk.maze, start.maze) and not @is_over()
     invariant every k in known.size..@ways.size {
       goes_on_from(@ways[k], start)
         and length < @ways[k].length() <= longest
-        and Int(@ways[k].steps[length].heading) < i
+        and Int(order.swapped(@ways[k].steps[length].heading)) < i
     }
 
     invariant every way: Walk {
-      if goes_on_from(way, start) and length < way.length() and Int(way.steps[length].heading) < i {
+      if goes_on_from(way, start)
+          and length < way.length()
+          and Int(order.swapped(way.steps[length].heading)) < i {
         @accounts_for(way, longest)
       }
     }
 
+    heading = order.swapped(turn)
     if not walk.go(heading) {
       prove every way: Walk {
         if goes_on_from(way, walk) and length < way.length() {
@@ -162,7 +181,7 @@ fn Search.explore(edit self, edit walk: Walk, longest: Int) {
       @has_given_up = true
     } else {
       @steps_to_spare -= 1
-      @explore(edit walk, longest)
+      @explore(edit walk, longest, order)
     }
 
     walk.shorten(length)

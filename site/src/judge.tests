@@ -1,10 +1,13 @@
 import ./chambers { chambers }
 import ./draft { Draft, inner_doorways, inner_posts }
 import ./draft_helpers {
-  Change, between, chamber_copy, changed, copied, hopeless, post_of, spiral, walled,
+  Change, between, chamber_copy, changed, copied, hopeless, mirrored, post_of, spiral, walled,
+  without_wheels,
 }
+import ./draft_words
 import ./jams
 import ./levels
+import ./link
 import ./maze { Color, Gate, Motion }
 import ./model { Model }
 
@@ -77,6 +80,31 @@ test "the verdict is the model's, and a lower limit can only make it too open" (
   }
 
   expect [verdict, :too_open].has(judge(maze, limit: limit))
+}
+
+test "at any limit, a draft's mirror image has the same verdict, and its one way is mirrored" (
+  number: SmallChamber,
+  changes: FewChanges,
+) {
+  set_time_limit(2m)
+  draft = without_wheels(changed(chamber_copy(number), changes))
+  image = mirrored(draft)
+  for limit in List.filled_by(40, i => i * i) + [most_trial_steps] {
+    (before, after) = (judge(draft.maze, limit: limit), judge(image.maze, limit: limit))
+    expect draft_words.verdict(after) == draft_words.verdict(before)
+    if (before, after) is (:one_way(way), :one_way(other)) {
+      expect other.route() == way.route().map(it => it.mirrored())
+    }
+  }
+}
+
+// Trying east before west runs out of steps in this draft, but not in its mirror image.
+test "a draft whose second way lies near the limit has several ways from either side" {
+  set_time_limit(2m)
+  draft = link.read(
+    "AQkHAwAACAAIAAAAgIABAAEAAAAQAgAAAAAAAAAAAAAAAAAAAAAAAAAAAAAAAAAAAAAAAAAAABkAAAAdAAAAGgAAAAoAAAAAAAAAAAAAAAAAAAAAAAAASTQsXQ"
+  ) else panic("it was refused")
+  expect summary(draft).starts_with("several") and summary(mirrored(draft)) == summary(draft)
 }
 
 fn every_change(size: Int) -> List<Change> {
