@@ -1,5 +1,6 @@
 import test_tabs { css, open_tab }
-import ./page_helpers { Silence, keys }
+import ./draft_helpers { walled }
+import ./page_helpers { Silence, keys, open_workshop }
 
 with test_tabs, Speaker = Silence {}
 
@@ -44,6 +45,21 @@ test "the help explains the workshop and its keys, which don't edit behind it" {
 
   tab.press("z")
   tab.press("escape")
+  expect tab.is_enabled("Undo")
+}
+
+test "the help explains Mirror and its key, which does nothing behind it or in a maze" {
+  tab = open_workshop(walled(5, "A1-A2"))
+  tab.click("How to play")
+  expect tab.has_text(css("dialog"), "Mirror flips the draft from left to right")
+  expect tab.texts(css(".keys dt, .keys dd")).join(" ").contains("Mirror M ")
+  tab.press("m")
+  tab.press("escape")
+  tab.click("1. The Bell")
+  tab.press("m")
+  tab.click("Workshop")
+  expect tab.is_disabled("Undo")
+  tab.press("m")
   expect tab.is_enabled("Undo")
 }
 

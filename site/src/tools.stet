@@ -69,6 +69,11 @@ pub fn plan(gate: Gate) {
   workshop.clear_notice()
 }
 
+// The form would be left on a post that its gate has gone from, or that another has come to.
+pub fn mirror() {
+  if workshop.mirror() { @sketch = none }
+}
+
 fn spot_under(event: PointerEvent) -> Spot? {
   maze = workshop.current.maze
   shapes.nearest(
@@ -86,7 +91,7 @@ pub fn hover(event: PointerEvent) {
 
 pub fn click(event: PointerEvent) { use_at(spot_under(event) else return) }
 
-pub type Key = go(Heading) | choose | undo
+pub type Key = go(Heading) | choose | mirror | undo
 
 pub const commands: List<Command<Key>> = [
   Command { id: Key.go(:north), label: "Cursor up", keys: "up" },
@@ -94,6 +99,7 @@ pub const commands: List<Command<Key>> = [
   Command { id: Key.go(:west), label: "Cursor left", keys: "left" },
   Command { id: Key.go(:east), label: "Cursor right", keys: "right" },
   Command { id: Key.choose, label: "Change what's there", keys: "enter" },
+  Command { id: Key.mirror, label: "Mirror", keys: "m" },
   Command { id: Key.undo, label: "Undo", keys: "z" },
 ]
 
@@ -106,6 +112,7 @@ pub fn press(event: KeyEvent) {
       if workshop.current.maze.contains(@cursor.beside(heading)) { @aim = @cursor.beside(heading) }
       Window.focus("bench")
     }
+    some(:mirror) => mirror()
     some(:undo) => workshop.undo()
     some(:choose) | none => {}
   }

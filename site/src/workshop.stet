@@ -119,6 +119,19 @@ pub fn move_entrance(column: Int) {
   change(next)
 }
 
+// Returns false if it's refused.
+pub fn mirror() -> Bool {
+  var next = copy @current
+  next.mirror() catch found {
+    post = draft_words.post_name(found.wheel.post)
+    refuse("A wheel always goes clockwise, so the one on {post} can't be mirrored.")
+    return false
+  }
+
+  change(next)
+  true
+}
+
 pub fn set_bell(steps: Period) {
   var next = copy @current
   next.set_bell(steps)

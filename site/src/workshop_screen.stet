@@ -33,6 +33,7 @@ pub view Workshop() {
             {tool.label}
           </button>
         }
+        <button on.click={tools.mirror()}><Icon name={icons.flip_vertical_2}/>"Mirror"</button>
         <button disabled={not workshop.can_undo} on.click={workshop.undo()}>
           <Icon name={icons.undo_2}/>"Undo"
         </button>
