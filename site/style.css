@@ -32,16 +32,15 @@ h1, h2, h3 { font-family: var(--font-heading); letter-spacing: 0 }
 
 .top {
   display: flex;
-  flex-wrap: wrap;
   align-items: center;
   gap: .5rem 1.5rem;
   padding: .75rem 1.5rem;
   border-bottom: 1px solid var(--line);
 }
 
-.top h1 { margin: 0 auto 0 0; font-size: 1.3rem; font-weight: 500 }
+.top h1 { flex: none; margin: 0 auto 0 0; font-size: 1.3rem; font-weight: 500 }
 
-.settings { display: flex; gap: .25rem }
+.settings { display: flex; flex: none; gap: .25rem }
 .settings [aria-current] { box-shadow: inset 0 0 0 2px var(--cord) }
 .settings [aria-pressed=true]:not(:hover) { background: none }
 
@@ -70,6 +69,11 @@ main.refusal { grid-template-columns: minmax(0, 30rem); gap: 1rem; align-content
 .refusal p { margin: 0; color: var(--faint) }
 
 dl.keys { display: grid; grid-template-columns: repeat(auto-fill, minmax(13rem, 1fr)); gap: 0 2rem }
+
+/* Here the list of mazes takes a row of its own, in picker.css. */
+@media (max-width: 56rem) {
+  .top { flex-wrap: wrap }
+}
 
 /* On a narrow screen the title goes above the board, and the rest of the panel below it. */
 @media (max-width: 42rem), (max-width: 56rem) and (orientation: portrait) {
@@ -110,7 +114,7 @@ dl.keys { display: grid; grid-template-columns: repeat(auto-fill, minmax(13rem, 
   aside .timeline { order: 0 }
   aside .lesson { order: 1; margin-top: .2rem; font-size: .875rem; line-height: 1.35 }
 
-  .top { order: 1; gap: .25rem; margin: 0 .75rem; padding: .4rem 0 0; border-top: 1px solid var(--line); border-bottom: 0 }
+  .top { order: 1; flex-wrap: wrap; gap: .25rem; margin: 0 .75rem; padding: .4rem 0 0; border-top: 1px solid var(--line); border-bottom: 0 }
   .top h1 { flex: 1 0 auto; font-size: 1rem }
 }
 

@@ -154,6 +154,25 @@ test "a desktop has the list of mazes on top, and the panel beside the board" {
   }
 }
 
+test "Workshop, Sound and How to play stay at the right of the top row as the window narrows" {
+  set_time_limit(2m)
+  tab = open_tab(each("/?maze=1", "/?workshop"))
+  for (width, height) in [
+    (1280, 800), (1000, 700), (970, 420), (950, 700), (950, 1200), (897, 600), (896, 600),
+    (800, 600), (673, 500),
+  ] {
+    tab.resize(width, height)
+    (title, buttons) = (tab.bounding_box(css("h1")), tab.bounding_boxes(css(".settings > *")))
+    expect buttons.size == 3 and buttons.all(box => box.y == 12.0) and title.height < 32.0
+    expect (buttons[2].x + buttons[2].width).round() == F64(width - 24)
+    expect not tab.overflows_horizontally(css("html, nav"))
+
+    medals = tab.bounding_boxes(css("nav a"))
+    expect medals.all(box => box.width >= 24.0 and (box.width - box.height).abs() < 1.0)
+    expect_apart(buttons + medals + [title])
+  }
+}
+
 test "on a phone, the longest made maze is wholly in view, and none of its 20 bells overlap" {
   set_time_limit(120s)
 

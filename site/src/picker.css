@@ -1,4 +1,4 @@
-nav { display: flex; align-items: center; gap: .4rem }
+nav { display: flex; align-items: center; gap: .4rem; min-width: 0 }
 
 .medal {
   display: grid;
@@ -15,6 +15,9 @@ nav { display: flex; align-items: center; gap: .4rem }
   transition: background-color .4s, color .4s;
 }
 
+/* The medals shrink a little, so that the buttons beside them can stay in the top row. */
+nav .medal { flex: 0 1 auto; min-width: 0; height: auto; aspect-ratio: 1 }
+
 .medal:hover { border-color: var(--parchment); color: var(--parchment) }
 .medal[aria-current] { box-shadow: 0 0 0 2px var(--night), 0 0 0 4px var(--cord); color: var(--parchment) }
 .medal.solved { border-color: #b4552d; background: #a04622; color: #fff }
@@ -29,9 +32,13 @@ nav { display: flex; align-items: center; gap: .4rem }
 .shelf bdi { min-width: 0; white-space: pre-wrap; overflow-wrap: anywhere }
 .shelf small { flex: none; margin-left: auto; color: var(--faint) }
 
+@media (max-width: 56rem) {
+  nav { order: 1; width: 100% }
+}
+
 @media (max-width: 42rem), (max-width: 56rem) and (orientation: portrait) {
-  nav { order: 1; width: 100%; justify-content: space-between; gap: 2px; padding: .2rem 0 .6rem }
-  nav .medal { flex: 0 1 2rem; min-width: 0; height: auto; aspect-ratio: 1; font-size: .75rem }
+  nav { justify-content: space-between; gap: 2px; padding: .2rem 0 .6rem }
+  nav .medal { font-size: .75rem }
   .medal[aria-current] { box-shadow: 0 0 0 2px var(--cord) }
 }
 
