@@ -46,12 +46,12 @@ pub view Help(on.close) {
       "After each change, the workshop counts the shortest ways of up to {longest_way} steps. Show the way draws one, or two if there are several, and isn't a hint."
     </p>
     <p>
-      <b>"Turn it the other way round. "</b>
-      "Mirror flips the draft from left to right, into a maze that feels new and is just as hard. A wheel always goes clockwise, so a draft that has one can't be mirrored."
-    </p>
-    <p>
       <b>"Then play it, or copy its link. "</b>
       "The cord is exactly as long as that way, and the link holds the whole maze. Each made maze that you open goes on the workshop's shelf, with its medal."
+    </p>
+    <p>
+      <b>"Turn it the other way round. "</b>
+      "Mirror flips the draft from left to right, into a maze that feels new and is just as hard. A wheel always goes clockwise, so a draft that has one can't be mirrored."
     </p>
     <shortcuts.Sheet class="keys" commands={tools.commands}/>
   </dialog.Dialog>
