@@ -2,6 +2,7 @@
 import unicode
 import ./grid { Heading, Spot }
 import ./maze { Gate, Maze, Motion }
+import ./mirror { are_mirror_images, face_each_other, gates_face_after, gates_face_each_other }
 
 // A draft's cord is this long, so no longer way counts.
 pub const longest_way = 40
@@ -165,20 +166,70 @@ pub fn Draft.set_bell(edit self, steps: Period) { @maze.steps_per_bell = steps }
 
 // Flips the draft from left to right.
 pub fn Draft.mirror(edit self) {
+  claim fails == any gate in old @maze.gates { gate.motion == :wheels }
+  claim if fails { identical(self, old self) }
+  claim if succeeds { are_mirror_images(old @maze, @maze) and @title == old @title }
+
   if @maze.gates.first_where(it => it.motion == :wheels) is some(wheel) {
     fail Unmirrorable { wheel }
   }
 
   size = @maze.size
+  gates = @maze.gates.map(it => mirrored_gate(it, size))
+  prove every i, gate in gates {
+    every j, other in gates {
+      if meet(gate, other) { meet(@maze.gates[i], @maze.gates[j]) }
+    }
+  } by {
+    mirrored_gates_stay_apart(@maze.gates[i], @maze.gates[j], gate, other, size)
+  }
+
   @maze = Maze {
     ..@maze,
     entrance: @maze.entrance.mirrored(size),
     doorways: mirrored_doorways(@maze.doorways, size),
-    gates: @maze.gates.map(it => mirrored_gate(it, size)),
+    gates,
   }
 }
 
+proof fn mirrored_gates_stay_apart(a: Gate, b: Gate, a_image: Gate, b_image: Gate, size: Int) {
+  require gates_face_each_other(a, a_image, size) and gates_face_each_other(b, b_image, size)
+  claim if meet(a_image, b_image) { meet(a, b) }
+
+  prove every i in 0..4 {
+    every j in 0..4 {
+      if a_image.doorway(i) == b_image.doorway(j) { meet(a, b) }
+    }
+  } by {
+    gates_face_after(a, a_image, size, i)
+    gates_face_after(b, b_image, size, j)
+    prove a.ever_shuts(a.doorway(i)) and b.ever_shuts(b.doorway(j))
+  }
+}
+
+pub proof fn mirroring_twice_changes_nothing(draft: Draft) {
+  claim if twice_mirrored(draft) returns again { again == draft }
+}
+
+fn twice_mirrored(draft: Draft) -> Draft {
+  // The second mirror is never refused.
+  claim fails == any gate in draft.maze.gates { gate.motion == :wheels }
+
+  var again = copy draft
+  again.mirror()
+  again.mirror()
+  again
+}
+
 fn mirrored_doorways(doorways: Set<Spot>, size: Int) -> Set<Spot> {
+  claim every doorway in doorways {
+    any image in result { face_each_other(doorway, image, size) }
+  }
+
+  claim every image in result {
+    any doorway in doorways { face_each_other(doorway, image, size) }
+  }
+
   var mirrored = Set<Spot>()
   for doorway in doorways { mirrored.add(doorway.mirrored(size)) }
   mirrored
@@ -186,6 +237,7 @@ fn mirrored_doorways(doorways: Set<Spot>, size: Int) -> Set<Spot> {
 
 fn mirrored_gate(gate: Gate, size: Int) -> Gate {
   require gate.motion != :wheels
+  claim gates_face_each_other(gate, result, size)
 
   motion: Motion = if gate.motion == :swings_clockwise {
     :swings_counterclockwise
