@@ -125,6 +125,12 @@ These hold for every maze and every walk.
 16. A draft that's let through to be played keeps its maze, which then has exactly one way through,
     and that takes all of the cord. That every draft of one way is let through, and that the page
     plays no other, are only tested.
+17. Mirroring is refused exactly when the draft has a wheel, and then the draft doesn't change.
+    Otherwise the walls, the gates and the entrance go across, and the colors, the size, the bell and
+    the title stay. Any walk in either draft can be taken in the other with left and right exchanged,
+    and wins in both or in neither. Mirroring twice gives back the same draft. That the link then
+    comes back too is only tested. So is that "Too open to judge" and the count of gates held from
+    afar are the same on both sides.
 
 The proofs stop there. None covers the page's state, which passes these values around, or what's
 drawn from them. They say nothing about a call that panics, as one would on a coordinate near 2^63.
@@ -142,8 +148,8 @@ game's code.
   932 px wide and 320 to 430 px high: the four extremes, and others that are drawn. The board stays
   in view at 70% of the window's height or more, the gauges and the slider need no scrolling, the
   rest can be reached, and nothing overlaps. The workshop is measured in five windows, upright and
-  sideways, and a maze of 20 bells in three. No real phone has been tried. The thumb's color and the
-  board's shadow were only looked at.
+  sideways, a maze of 20 bells in three, and the top row in nine, from 673 to 1280 px wide. No real
+  phone has been tried. The thumb's color and the board's shadow were only looked at.
 - **The puzzles.** Each maze has exactly one way through, which takes all of the cord. From the
   second on, it needs the links, as defined under Choices. No two gates share a doorway,
   and none swings into a wall. This is checked on every chamber, and on about 200 drawn numbers,
@@ -159,10 +165,14 @@ game's code.
   and compare the verdicts of drawn drafts with the model. Outside the tests, a copy of every
   numbered maze was judged once. Each had one way, and none took over 17,000 steps. No test times a
   verdict. By hand, in Chromium on a server, the slowest link that was found took 0.3 s to load and
-  refuse.
+  refuse. Since then, a search that runs out of steps also tries left first, which at most doubles
+  its work. Two links that are too open were timed again, and took under 0.3 s.
 - **Links.** Drawn drafts come back from their links. Three links that a separate program wrote are
   pinned, as are each kind of gate, the judge's limit and the steps that it takes on chamber 12. One
   link is refused at every shorter length, and with every change of one character.
+- **Mirror.** A drawn draft's picture is compared with its mirror image's, and so are their verdicts,
+  at 41 limits. The model solves each mirrored chamber. The button, the key, the form, Undo, the
+  refusal and two tabs are tested on the page.
 - **The workshop and the shelf:** editing by mouse, touch and keys, Undo, that an earlier draft's
   verdict isn't shown, two tabs, and damage to the draft or to any one character of the shelf. The
   tests only simulate the worker.
@@ -197,7 +207,7 @@ It's all in site/src.
 | The rules | grid, maze, bell, walk, play |
 | Mazes | plan reads a drawing, chambers has twelve, builder makes more, and levels numbers them |
 | What follows from a walk | solver, jams, words, shapes |
-| Made mazes | draft, judge, made, link, draft_words |
+| Made mazes | draft, mirror, judge, made, link, draft_words |
 | State and input | address, game, progress, pointer, keyboard, cues, speaker |
 | The workshop's state and input | workshop, tools, shelf, copier |
 | Views | app, board, masonry, gates, cord, timeline, panel, picker, help |
@@ -205,7 +215,7 @@ It's all in site/src.
 
 A change to the builder, its recipes, the solver or `jams.held_gates` can change the numbered mazes,
 and so break links to them and the cords that were saved in them. Links to made mazes depend on the
-form in link.stet, and on the judge never taking more steps for a maze than it does now.
+form in link.stet, and on the judge never taking more steps for a maze of one way than it does now.
 
 Of Stet's parts, it uses the look, icons, extra/undo, and the widgets dialog, shortcuts, toasts and
 tooltips. It leaves extra/zoomable, since that takes the drags and arrow keys that draw the cord. It
