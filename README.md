@@ -102,38 +102,42 @@ These hold for every maze and every walk.
 6. Shortening the cord leaves the earlier steps as they were, and the maze at a step depends only on
    the way taken to it. So shortening restores the maze exactly.
 7. Scrubbing never changes the walk, and gives the walk as it would be if shortened to that step.
-8. A move from the step on show takes every legal step and every step back, and nothing else. Going
-   back from the end shortens the cord by one. Any other move along the cord keeps all of it.
+8. From the step on show, you can take any step that rule 5 allows, or go one back, and nothing else.
+   Going back from the end shortens the cord by one. Any other move along the cord keeps all of it.
    Walking off keeps the steps up to the one on show, and adds the new one. A move that's refused
    changes nothing, and names something that really is in the way.
-9. A drag that draws only picks a way that leads toward the pointer, and only goes back if the
-   pointer is on an earlier part of the cord. That it picks a way at all, and which, is only tested.
-   So is whether a drag draws or scrubs.
-10. Following a walk's route again in the same maze gives the same cord and gates at every step. Any
-    other route is followed up to the first step that the rules refuse. Keeping the route in the
-    browser, and finding the same maze again, are only tested.
-11. The game knows exactly whether a color is jammed and since which step, and the gate that it
-    blames is one that the cord wedges. That it blames the earliest is only tested.
-12. In a maze that the builder makes, no gate swings into a wall.
-13. No sound is played unless the speaker has just said that the browser allows it. Nothing checks
-    that its answer is right.
-14. In a draft, no gate swings into a wall, and no two share a doorway. A wall or a gate is refused
-    exactly when it would break that, and then the draft doesn't change.
-15. A verdict of one way, of more than one or of none is true, among all the walks that the rules
-    allow on the draft's cord, and the ways that it gives are the shortest. That any draft gets such
-    a verdict, and not "Too open to judge", is only tested. So is the count of gates held from afar.
-16. A draft that's let through to be played keeps its maze, which then has exactly one way through,
-    and that takes all of the cord. That every draft of one way is let through, and that the page
-    plays no other, are only tested.
+9. While you draw by dragging, the ball only heads toward the pointer, and only goes back if the
+   pointer is on an earlier part of the cord. That it moves at all, and which way it picks, is only
+   tested. So is whether a drag draws or scrubs.
+10. Taking the same steps again in the same maze gives the same cord and gates at every step, which
+    is how a saved cord is brought back. A list of steps that breaks a rule is followed up to the
+    first step that's refused.
+11. The game knows exactly whether a color is jammed, and since which step. The gate that it blames
+    is one that would close on the cord. That it's the first one that the cord wedged is only tested.
+12. In a numbered maze, no gate swings into a wall. For the twelve chambers, that's only tested.
+13. The game plays a sound only after asking whether the browser allows it, and being told yes.
+    Nothing checks that this answer is right.
+14. In a draft, no gate swings into a wall, and no two share a doorway. A wall is refused exactly when
+    a gate needs its doorway, and a gate exactly when it would share a doorway with another. Either
+    way, the draft doesn't change.
+15. A verdict of one way, of more than one or of none is true of all the walks that the draft's cord
+    is long enough for, and the ways that it gives are the shortest. Three things are only tested:
+    that this cord is 40 steps long, that any draft gets a verdict other than "Too open to judge",
+    and the count of gates held from afar.
+16. A made maze that the game accepts has exactly one way through, and that takes all of the cord.
+    Accepting it changes nothing but the cord's length. That every maze of one way is accepted, and
+    that the page plays no other, are only tested.
 17. Mirroring is refused exactly when the draft has a wheel, and then the draft doesn't change.
     Otherwise the walls, the gates and the entrance go across, and the colors, the size, the bell and
     the title stay. Any walk in either draft can be taken in the other with left and right exchanged,
-    and wins in both or in neither. Mirroring twice gives back the same draft. That the link then
-    comes back too is only tested. So is that "Too open to judge" and the count of gates held from
-    afar are the same on both sides.
+    and wins in both or in neither. Mirroring twice gives back the same draft. That "Too open to
+    judge" and the count of gates held from afar are the same on both sides is only tested.
 
-The proofs stop there. None covers the page's state, which passes these values around, or what's
-drawn from them. They say nothing about a call that panics, as one would on a coordinate near 2^63.
+The proofs stop there. **Links and saves are only tested.** *Play*, *Copy link*, the shelf and every
+edit of the draft keep the maze as a link's code, and nothing proves that the maze which comes back
+is the one that you made, or that the same draft always has the same link. Nor does any proof cover
+how the page hands your keys and clicks to these rules, or what it draws from their answers. They say
+nothing about a call that panics, as one would on a coordinate near 2^63.
 
 ### Only tested
 
