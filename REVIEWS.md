@@ -50,3 +50,61 @@ All of it was on the built site, in Chromium, with real key, mouse and touch eve
 5. **A save that's cut short costs every chamber's medal and cord,** even the entries before the cut.
    That's as README.md says, and the text is kept in `cord-and-gates.unread`. A shelf that's cut short
    loses only the entry that was cut and any after it.
+
+## 2027-01-09, at c2b6e39
+
+A second review of the same code, which looked where the first didn't. Two small bugs were found.
+Neither loses saved work or gives a wrong answer. The first review's findings weren't tried again.
+
+### What was tried
+
+All of it was on the built site, in Chromium, with real key, mouse and touch events.
+
+- **Editing by hand:** 880 drawn edits, Undos and reloads, through the board and the gate form, in
+  four windows. After each, the saved draft matched a separate model's. The largest draft, with 64
+  gates and a title of 40 emoji, was played and copied, and its link shown when copying was denied.
+- **Moving around:** 2,163 drawn actions in two tabs, among chambers, numbered and made mazes and the
+  workshop, with Back, Forward, reloads and replays. No maze changed another's cord or medal. Also a
+  frozen tab, a page that Back brought from the browser's cache, and full storage that was then freed.
+- **Old saves:** 19 mazes that were played in the first version (dd00509) open with the same walls,
+  gates, cords and medals.
+- **Input:** double clicks on *Next maze* and double taps on *Play*, which land on *Hint* but cost no
+  medal; keys with Ctrl, Alt and Shift, and on other layouts; two fingers; and turning the phone in a drag.
+- **The browser:** 171 windows from 320 by 280 to 1366 by 1024, larger fonts, forced colors, a worker
+  whose script is missing or stalls, and 40 drawn numbers on a processor slowed six times (3.1 s at worst).
+
+### Bugs
+
+**1. With a large font, the workshop's board can cover all of its controls.**
+
+- *Input:* set the browser's default font size to 24 px (Chromium's "Very large", or the flag
+  `--blink-settings=defaultFontSize=24`). Open `/?workshop` in a window of 1000 by 700, and scroll down.
+- *Right answer:* the controls come into view, as they do at 960 by 700 with the same font, and at
+  1000 by 700 with a font of 16 or 20 px.
+- *What it did:* the board stayed put and filled the window, and the controls scrolled by underneath
+  it. At no scroll position could *Walls*, *Gates*, *Entrance*, *Mirror*, *Show the way*, *Copy link*,
+  *Play*, *Title*, *Bell* or *New* be seen or clicked. It was the same at 1000 by 900, and at 1280 by
+  720 with a font of 32 px. At 1024 by 1024 with 24 px, picking a post scrolled its form's three lists
+  under the board, and left only *Hang gate* and *Remove gate* in view.
+
+**2. If one request stalls, no verdict comes and no made maze opens.**
+
+- *Input:* open chamber 2. Then have the server leave the request for `assets/worker-jobs-….js`
+  unanswered, as a phone with a poor signal might, and click *Workshop*. That script is first fetched then.
+- *Right answer:* "One way through, in 2 steps." The workshop's ticket says that "a verdict takes three
+  seconds at most", and the page does give it without that script when the request fails outright.
+- *What it did:* it still said "Judging…" after more than a minute, so the draft couldn't be played or
+  shared. Further edits didn't help, even once the server was answering new requests. A made maze's
+  link still said "Building the maze…" after 10 s. Cutting the stalled connection brought the verdict.
+
+### For the owner to decide
+
+1. **In forced colors, as in Windows' contrast themes, the chambers' medals can't be seen.** A solved
+   chamber looks just like an unsolved one. In the light theme that was tried, the *Sound* button is
+   invisible while sound is on, and so is the cord on the slider. The board itself is fine.
+2. **The game's keys need a Latin layout.** On a Russian one, the keys in the places of Z and `,` do
+   nothing. The arrow keys and the buttons don't depend on the layout.
+3. **A window that's just too high for the sideways layout doesn't fit the board.** At 568 by 451,
+   640 by 480 and 672 by 600, the board is higher than the window. README.md's promise stops at 450 px.
+4. **Typing a letter in the title and deleting it leaves an Undo that does nothing.** The next Undo
+   takes back the change before it. Mirror, by contrast, adds no step when it changes nothing.
