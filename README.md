@@ -13,14 +13,6 @@ been tried in Chromium.
     stet prove
     stet release        # writes the site to site/dist
 
-## An open question
-
-**Should a wheel be able to go counterclockwise?** In a mirror it would, and rule 3 below says that a
-wheel always goes clockwise. A wheel that went across and still turned clockwise would make another
-puzzle, often with another verdict. So *Mirror* refuses a draft that has a wheel, such as a copy of
-chamber 6, 7, 11 or 12. To mirror those, the game would need a fourth kind of gate, with its own place
-in the rules, the gate form and links.
-
 ## How to play
 
 - **Walk** by dragging the ball, tapping a room in line with it, or with the arrow keys.
@@ -64,8 +56,8 @@ its title. Rooms are named by column and row, and a post by the room above it an
   gates and the entrance go across, and each gate keeps its color and swings the other way round. The
   size, the bell, the title and the verdict stay, and mirroring twice gives back the same draft. It's
   one change, or none if the draft is its own mirror image, and either way it closes the gate form. A
-  draft with a wheel is refused with the reason, and nothing changes, not even the form. In the title
-  or a drop-down list, M is just a letter.
+  wheel never goes counterclockwise, so a draft with one is refused with the reason, and nothing
+  changes, not even the form. In the title or a drop-down list, M is just a letter.
 - **The title** has up to 40 characters, counted as Unicode code points, so a few emoji count as
   several. Typing or pasting that would go past 40 is refused. One that's only spaces is blank.
 - **Undo** takes back each change, including *New* and *Edit a copy*, until a reload. A burst of

@@ -158,6 +158,14 @@ test "a draft with a wheel is refused with the reason, until the wheel has gone"
   expect tab.count(css(".refused")) == 0
 }
 
+test "a copy of chamber 6 is refused, and doesn't change" {
+  tab = open_workshop(chamber_copy(6))
+  (saved, walls) = (all_saved(tab), drawn_walls(tab))
+  tab.click("Mirror")
+  expect prompt(tab).starts_with("A wheel always goes clockwise, so the one on the post of ")
+  expect all_saved(tab) == saved and drawn_walls(tab) == walls and tab.is_disabled("Undo")
+}
+
 test "on a phone held either way, chamber 10 is mirrored, and an M in the title is a letter" {
   set_time_limit(2m)
   tab = open_tab("/?maze=10")
