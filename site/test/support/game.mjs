@@ -28,3 +28,11 @@ export function waitForMaze(tab, milliseconds) {
 export function expectVerdict(tab, verdict, milliseconds) {
   return becomes(() => tab.texts(".verdict"), [verdict], milliseconds)
 }
+
+// Gives a function that draws whole numbers from a range, the same ones on every run.
+export function drawing(seed) {
+  return (least, most) => {
+    seed = seed * 48271 % 2147483647
+    return least + seed % (most - least + 1)
+  }
+}
