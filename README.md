@@ -9,7 +9,7 @@ It's a page of HTML and SVG, written in Stet. Stet's pages are experimental, and
 been tried in Chromium.
 
     stet run --watch    # serves it at http://127.0.0.1:8080, with Node 22.15 or later
-    stet test           # some of the tests need Chromium
+    stet test --scripts # the scripts in site/test, and some of the tests, need Chromium
     stet prove
     stet release        # writes the site to site/dist
 
@@ -40,6 +40,9 @@ object, can't be read at all. The game then opens afresh, and copies that text t
 On a phone held sideways, the whole board stays in view, and the rest scrolls in a column beside it.
 That begins with the gauges and the slider, and ends with the lesson and the list of mazes. Any
 window that's 500 to 960 px wide and at most 450 px high is laid out this way.
+
+With a default font of 16 to 32 px, every control can be scrolled into view and clicked. The board
+stays put only where the controls are beside it, and scrolls with them where they're below it.
 
 ## The workshop
 
@@ -146,6 +149,9 @@ game's code.
   rest can be reached, and nothing overlaps. The workshop is measured in five windows, upright and
   sideways, a maze of 20 bells in three, and the top row in nine, from 673 to 1280 px wide. No real
   phone has been tried. The thumb's color and the board's shadow were only looked at.
+- **Large fonts.** In six fonts from 16 to 32 px, six screens are each measured in 27 windows, most of
+  them drawn, from 320 px either way. Every control has to scroll into view with nothing on top of it,
+  and nothing may overlap or run over its width.
 - **The puzzles.** Each maze has exactly one way through, which takes all of the cord. From the
   second on, it needs the links, as defined under Choices. No two gates share a doorway,
   and none swings into a wall. This is checked on every chamber, and on about 200 drawn numbers,

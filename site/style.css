@@ -56,7 +56,8 @@ main {
 main[inert] { opacity: .15; filter: blur(6px) }
 .building { position: fixed; inset: 45% 0 auto; text-align: center; font: italic 1.6rem var(--font-heading) }
 
-.table { border-radius: 2%; box-shadow: 0 1.5rem 4rem #000a }
+/* The panel can be any length, so the board stays while the panel scrolls beside it. */
+.table { position: sticky; top: 1.25rem; border-radius: 2%; box-shadow: 0 1.5rem 4rem #000a }
 
 aside { display: grid; gap: 1.1rem }
 aside h2 { font-size: 2.1rem; font-weight: 500; line-height: 1.1 }
@@ -68,7 +69,7 @@ main.refusal { grid-template-columns: minmax(0, 30rem); gap: 1rem; align-content
 .refusal h2 { margin: 0; font-size: 1.7rem; font-weight: 500 }
 .refusal p { margin: 0; color: var(--faint) }
 
-dl.keys { display: grid; grid-template-columns: repeat(auto-fill, minmax(13rem, 1fr)); gap: 0 2rem }
+dl.keys { display: grid; grid-template-columns: repeat(auto-fill, minmax(min(13rem, 100%), 1fr)); gap: 0 2rem }
 
 /* Here the list of mazes takes a row of its own, in picker.css. */
 @media (max-width: 56rem) {
@@ -83,6 +84,7 @@ dl.keys { display: grid; grid-template-columns: repeat(auto-fill, minmax(13rem, 
   .settings a { padding-inline: .4rem; font-size: .8125rem }
   .settings a svg { display: none }
   main { grid-template-columns: minmax(0, 38rem); align-content: start; gap: .75rem; padding: .75rem }
+  .table { position: static }
   aside { display: contents }
   aside hgroup { order: -1 }
   aside h2 { font-size: 1.5rem }
@@ -94,7 +96,7 @@ dl.keys { display: grid; grid-template-columns: repeat(auto-fill, minmax(13rem, 
    What's needed for each move comes first, and the lesson and the list of mazes come last. */
 @media (min-width: 500px) and (max-width: 960px) and (max-height: 450px) {
   .page {
-    --board: min(100dvh - 1rem, 100vw - 16.25rem);
+    --board: min(100dvh - 1rem, max(100vw - 16.25rem, 35vw));
     grid-template-rows: 1fr auto;
     padding-left: calc(var(--board) + .5rem);
   }
@@ -115,7 +117,7 @@ dl.keys { display: grid; grid-template-columns: repeat(auto-fill, minmax(13rem, 
   aside .lesson { order: 1; margin-top: .2rem; font-size: .875rem; line-height: 1.35 }
 
   .top { order: 1; flex-wrap: wrap; gap: .25rem; margin: 0 .75rem; padding: .4rem 0 0; border-top: 1px solid var(--line); border-bottom: 0 }
-  .top h1 { flex: 1 0 auto; font-size: 1rem }
+  .top h1 { flex: auto; font-size: 1rem }
 }
 
 @media (prefers-reduced-motion: reduce) {

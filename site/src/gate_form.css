@@ -1,4 +1,5 @@
 form {
+  container-type: inline-size;
   display: grid;
   gap: .4rem;
   padding: .6rem .75rem .75rem;
@@ -12,7 +13,7 @@ h3 { margin: 0; font-size: 1.05rem; font-weight: 500 }
 label { display: grid; grid-template-columns: 4.6rem minmax(0, 1fr); align-items: center; gap: .4rem; margin: 0 }
 select { grid-column: 2; width: 100%; min-width: 0 }
 
-.choices { display: flex; gap: .5rem; margin: .2rem 0 0 }
+.choices { display: flex; flex-wrap: wrap; gap: .5rem; margin: .2rem 0 0 }
 .choices > * { flex: auto; padding-inline: .5rem }
 
 /* Beside the board on a small phone, the longest choice needs most of the row. */
@@ -20,4 +21,10 @@ select { grid-column: 2; width: 100%; min-width: 0 }
   form { gap: .25rem; padding: .4rem }
   label { grid-template-columns: 2.4rem minmax(0, 1fr); gap: .25rem; font-size: .75rem; line-height: 1.1 }
   select { padding-left: .3rem; font-size: .75rem }
+}
+
+/* With a large font on a phone, a list needs the whole row. */
+@container (max-width: 12rem) {
+  label { grid-template-columns: minmax(0, 1fr) }
+  select { grid-column: 1 }
 }

@@ -4,7 +4,7 @@
 .story.won { color: var(--bell) }
 
 .tools { display: flex; flex-wrap: wrap; gap: .5rem }
-.tools > * { flex: auto; height: 2.6rem; padding-inline: .6rem }
+.tools > * { flex: auto; min-width: fit-content; height: 2.6rem; padding-inline: .6rem }
 
 /* These two share a row of their own. */
 .tools > .copy { width: 38% }

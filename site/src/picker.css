@@ -27,9 +27,9 @@ nav .medal { flex: 0 1 auto; min-width: 0; height: auto; aspect-ratio: 1 }
 .shelf h3 { margin: 0 0 .25rem; font-size: 1.2rem; font-weight: 500 }
 .shelf p { margin: 0; color: var(--faint); font-size: .875rem }
 .shelf ul, .shelf li { margin: 0; padding: 0; list-style: none }
-.shelf a { display: flex; align-items: center; gap: .6rem; padding: .3rem 0; color: inherit; text-decoration: none }
+.shelf a { display: flex; flex-wrap: wrap; align-items: center; gap: 0 .6rem; padding: .3rem 0; color: inherit; text-decoration: none }
 .shelf a:hover bdi { text-decoration: underline }
-.shelf bdi { min-width: 0; white-space: pre-wrap; overflow-wrap: anywhere }
+.shelf bdi { flex: 1 6rem; min-width: 0; white-space: pre-wrap; overflow-wrap: anywhere }
 .shelf small { flex: none; margin-left: auto; color: var(--faint) }
 
 @media (max-width: 56rem) {
@@ -40,6 +40,11 @@ nav .medal { flex: 0 1 auto; min-width: 0; height: auto; aspect-ratio: 1 }
   nav { justify-content: space-between; gap: 2px; padding: .2rem 0 .6rem }
   nav .medal { font-size: .75rem }
   .medal[aria-current] { box-shadow: 0 0 0 2px var(--cord) }
+}
+
+/* A phone with a large font. */
+@media (width < 20rem) {
+  nav { flex-wrap: wrap; justify-content: start }
 }
 
 /* A phone held sideways, as in style.css. */

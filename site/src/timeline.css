@@ -98,6 +98,11 @@
   .gauges b { font-size: 1.4rem }
 }
 
+/* A phone with a large font. */
+@media (width < 20rem) {
+  .gauges div { display: block }
+}
+
 /* A phone held sideways, as in style.css. */
 @media (min-width: 500px) and (max-width: 960px) and (max-height: 450px) {
   .gauges { justify-content: start; gap: 2rem }

@@ -8,7 +8,7 @@
 .verdict.good { color: var(--bell) }
 .prompt.refused { color: #ff9d88 }
 
-.buttons { display: flex; gap: .5rem }
+.buttons { display: flex; flex-wrap: wrap; gap: .5rem }
 .buttons > * { flex: auto; min-width: 0; height: 2.6rem; padding-inline: .6rem }
 .buttons [aria-pressed=true] { background: var(--parchment); color: var(--night) }
 
@@ -18,9 +18,9 @@
 
 #link { width: 100%; font-family: monospace; word-break: break-all }
 
-/* The shelf can be any length, so on a desktop the board stays while the rest scrolls. */
-@media (min-width: 961px), (min-width: 42.01rem) and (min-height: 451px) and (orientation: landscape) {
-  .workshop .table { position: sticky; top: 1.25rem }
+/* A phone with a large font. */
+@media (width < 20rem) {
+  .fields { grid-template-columns: minmax(0, 1fr) }
 }
 
 /* A phone held either way, as in style.css. */
