@@ -70,6 +70,32 @@ async function expectUsable(tab, where) {
   assert.deepEqual(faults, [], `${where}: ${faults.join("; ")}`)
 }
 
+async function expectBoardInView(tab, least, where) {
+  const { top, left, width, right, bottom, edge, foot } = await tab.run(() => ({
+    ...document.querySelector("#board, #bench").getBoundingClientRect().toJSON(),
+    edge: document.documentElement.clientWidth,
+    foot: document.documentElement.clientHeight,
+  }))
+  assert(width >= least, `${where}: the board is ${width} px across`)
+  assert(top >= 0 && left >= 0 && right <= edge && bottom <= foot, `${where}: the board is cut off`)
+}
+
+for (const address of ["/?maze=12", "/?workshop"]) {
+  test(`${address} opens with all of its board in view in a middling window`, () =>
+    withBrowser({}, async openTab => {
+      const tab = await openTab()
+      for (const [width, height, least = 300] of [
+        [683, 650], [673, 600], [800, 600], [640, 480], [568, 451], [960, 460], [1000, 400],
+        [568, 320, 304], [1280, 720, 608],
+      ]) {
+        await tab.resize(width, height)
+        await tab.visit(address)
+        await expectBoardInView(tab, least, `${width} by ${height}`)
+        await expectUsable(tab, `${width} by ${height}`)
+      }
+    }))
+}
+
 // Each screen, with the most that it can hold. Each goes on from the one before.
 const screens = {
   "chamber 12": tab => tab.visit("/?maze=12"),
