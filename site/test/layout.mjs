@@ -97,7 +97,7 @@ for (const address of ["/?maze=12", "/?workshop"]) {
 }
 
 // Each screen, with the most that it can hold. Each goes on from the one before.
-const screens = {
+const screensWithBoard = {
   "chamber 12": tab => tab.visit("/?maze=12"),
   "a won made maze": async tab => {
     await tab.click("Workshop")
@@ -119,6 +119,10 @@ const screens = {
     await clickOnBench(tab, postOfC3)
     assert.equal((await tab.texts("form, .shelf a")).length, 2)
   },
+}
+
+const screens = {
+  ...screensWithBoard,
   "How to play": tab => tab.click("How to play"),
   "a refused link": async tab => {
     await tab.visit("/?made=x")
@@ -147,3 +151,23 @@ for (const font of [16, 18, 20, 24, 27, 32]) {
       }
     }))
 }
+
+test("in any window that's wider than it's high, the whole board is in view at 300 px or more", () =>
+  withBrowser({}, async openTab => {
+    const [tab, draw] = [await openTab(), drawing(1)]
+    for (const [screen, show] of Object.entries(screensWithBoard)) {
+      await show(tab)
+      const windows = [[568, 320], [568, 567], [3000, 320], [3000, 2000]]
+      while (windows.length < 80) {
+        const [width, height] = [drawLength(draw, 16, 1400), drawLength(draw, 16, 900)]
+        if (width >= 568 && width > height) windows.push([width, height])
+      }
+
+      for (const [width, height] of windows) {
+        await tab.resize(width, height)
+        await tab.run(() => scrollTo({ top: 0, behavior: "instant" }))
+        await expectBoardInView(tab, 300, `${screen} at ${width} by ${height}`)
+        await expectUsable(tab, `${screen} at ${width} by ${height}`)
+      }
+    }
+  }))
