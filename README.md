@@ -37,9 +37,13 @@ entries, the last that can be read counts. A save that isn't JSON, or whose `vis
 object, can't be read at all. The game then opens afresh, and copies that text to
 `cord-and-gates.unread` when it next saves.
 
+At the usual font of 16 px, in any window that's wider than it's high, from 568 by 320 up, the page
+opens with the whole board in view, at least 300 px across. That goes for the workshop too.
+
 On a phone held sideways, the whole board stays in view, and the rest scrolls in a column beside it.
-That begins with the gauges and the slider, and ends with the lesson and the list of mazes. Any
-window that's 500 to 960 px wide and at most 450 px high is laid out this way.
+That begins with the gauges and the slider, and ends with the lesson and the list of mazes. From
+500 px wide, a window that's wider than it's high is laid out this way if it's at most 672 px wide,
+under 400 px high, or within 960 by 450. The first two of those limits grow with the font.
 
 With a default font of 16 to 32 px, every control can be scrolled into view and clicked. The board
 stays put only where the controls are beside it, and scrolls with them where they're below it.
@@ -149,6 +153,8 @@ game's code.
   rest can be reached, and nothing overlaps. The workshop is measured in five windows, upright and
   sideways, a maze of 20 bells in three, and the top row in nine, from 673 to 1280 px wide. No real
   phone has been tried. The thumb's color and the board's shadow were only looked at.
+- **The board's size.** Two chambers, a made maze and the workshop are each measured in 80 windows
+  that are wider than they're high, most of them drawn, with a desktop's scroll bars.
 - **Large fonts.** In six fonts from 16 to 32 px, six screens are each measured in 27 windows, most of
   them drawn, from 320 px either way. Every control has to scroll into view with nothing on top of it,
   and nothing may overlap or run over its width.

@@ -46,7 +46,7 @@ h1, h2, h3 { font-family: var(--font-heading); letter-spacing: 0 }
 
 main {
   display: grid;
-  grid-template-columns: minmax(0, max(22rem, min(100dvh - 7rem, 56rem))) minmax(20rem, 26rem);
+  grid-template-columns: minmax(0, clamp(19rem, 100dvh - 7rem, 56rem)) minmax(20rem, 26rem);
   gap: 2.5rem;
   place-content: center;
   align-items: center;
@@ -56,8 +56,8 @@ main {
 main[inert] { opacity: .15; filter: blur(6px) }
 .building { position: fixed; inset: 45% 0 auto; text-align: center; font: italic 1.6rem var(--font-heading) }
 
-/* The panel can be any length, so the board stays while the panel scrolls beside it. */
-.table { position: sticky; top: 1.25rem; border-radius: 2%; box-shadow: 0 1.5rem 4rem #000a }
+/* The panel can be any length, so the board stays in view while the panel scrolls beside it. */
+.table { position: sticky; inset-block: 1.25rem; border-radius: 2%; box-shadow: 0 1.5rem 4rem #000a }
 
 aside { display: grid; gap: 1.1rem }
 aside h2 { font-size: 2.1rem; font-weight: 500; line-height: 1.1 }
@@ -71,9 +71,11 @@ main.refusal { grid-template-columns: minmax(0, 30rem); gap: 1rem; align-content
 
 dl.keys { display: grid; grid-template-columns: repeat(auto-fill, minmax(min(13rem, 100%), 1fr)); gap: 0 2rem }
 
-/* Here the list of mazes takes a row of its own, in picker.css. */
+/* Here the list of mazes takes a row of its own, in picker.css, and the board shares the width
+   evenly with the panel. */
 @media (max-width: 56rem) {
   .top { flex-wrap: wrap }
+  main { grid-template-columns: minmax(19rem, calc(100dvh - 9rem)) minmax(19rem, 26rem); gap: 1rem; padding-inline: 1rem }
 }
 
 /* On a narrow screen the title goes above the board, and the rest of the panel below it. */
@@ -92,20 +94,23 @@ dl.keys { display: grid; grid-template-columns: repeat(auto-fill, minmax(min(13r
   aside .timeline { order: 1 }
 }
 
-/* On a phone held sideways the board stays put, and everything else scrolls in a column beside it.
-   What's needed for each move comes first, and the lesson and the list of mazes come last. */
-@media (min-width: 500px) and (max-width: 960px) and (max-height: 450px) {
+/* On a phone held sideways, or in a window that's as narrow or as low, the board stays put, and
+   everything else scrolls in a column beside it. What's needed for each move comes first, and the
+   lesson and the list of mazes come last. */
+@media (min-width: 500px) and (orientation: landscape) and
+  ((max-width: 42rem) or (height < 25rem) or ((max-width: 960px) and (max-height: 450px))) {
   .page {
     --board: min(100dvh - 1rem, max(100vw - 16.25rem, 35vw));
+    --margin: max(0px, 50vw - 30rem);
     grid-template-rows: 1fr auto;
-    padding-left: calc(var(--board) + .5rem);
+    padding-inline: calc(var(--margin) + var(--board) + .5rem) var(--margin);
   }
 
   .toasts { max-width: 14.5rem }
-  .page:has(.refusal) { padding-left: 0 }
+  .page:has(.refusal) { padding-left: var(--margin) }
 
   /* The fixed board is painted last, so a shadow would fall on the buttons beside it. */
-  .table { position: fixed; top: calc(50dvh - var(--board) / 2); left: .5rem; width: var(--board); box-shadow: none }
+  .table { position: fixed; inset: calc(50dvh - var(--board) / 2) auto auto calc(var(--margin) + .5rem); width: var(--board); box-shadow: none }
 
   /* A filter would fix the board to <main>, and not to the window. */
   main[inert] { filter: none }

@@ -146,7 +146,7 @@ test "an upright phone has the board across its width, between the lesson and th
 
 test "a desktop has the list of mazes on top, and the panel beside the board" {
   tab = open_maze(12)
-  for (width, height, side) in [(1280, 800, 688.0), (1024, 768, 520.0), (1280, 420, 352.0)] {
+  for (width, height, side) in [(1280, 800, 688.0), (1024, 768, 520.0), (1280, 420, 308.0)] {
     tab.resize(width, height)
     (board, panel) = (tab.bounding_box(css("#board")), tab.bounding_box(css("aside")))
     expect board.width == side and panel.x == board.x + side + 40.0

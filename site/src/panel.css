@@ -17,7 +17,8 @@
 }
 
 /* A phone held sideways, as in style.css. */
-@media (min-width: 500px) and (max-width: 960px) and (max-height: 450px) {
+@media (min-width: 500px) and (orientation: landscape) and
+  ((max-width: 42rem) or (height < 25rem) or ((max-width: 960px) and (max-height: 450px))) {
   .story { min-height: 3.75em; margin: 0; font-size: .9375rem; line-height: 1.25 }
   .tools { gap: .25rem }
   .tools > * { height: 2.3rem; gap: .25rem; padding-inline: .25rem; font-size: .75rem }

@@ -48,7 +48,8 @@ nav .medal { flex: 0 1 auto; min-width: 0; height: auto; aspect-ratio: 1 }
 }
 
 /* A phone held sideways, as in style.css. */
-@media (min-width: 500px) and (max-width: 960px) and (max-height: 450px) {
+@media (min-width: 500px) and (orientation: landscape) and
+  ((max-width: 42rem) or (height < 25rem) or ((max-width: 960px) and (max-height: 450px))) {
   nav { order: 1; flex-wrap: wrap; justify-content: start; width: 100%; gap: .25rem; padding: .2rem 0 .75rem }
   nav .medal { flex: none; width: 1.8rem; height: 1.8rem; font-size: .75rem }
   .medal[aria-current] { box-shadow: 0 0 0 2px var(--cord) }

@@ -104,7 +104,8 @@
 }
 
 /* A phone held sideways, as in style.css. */
-@media (min-width: 500px) and (max-width: 960px) and (max-height: 450px) {
+@media (min-width: 500px) and (orientation: landscape) and
+  ((max-width: 42rem) or (height < 25rem) or ((max-width: 960px) and (max-height: 450px))) {
   .gauges { justify-content: start; gap: 2rem }
   .gauges div { display: block }
   .gauges b { font-size: 1.4rem }
