@@ -5,7 +5,7 @@ import { test } from "node:test"
 import { setTimeout as sleep } from "node:timers/promises"
 import { withBrowser } from "./support/chromium.mjs"
 import {
-  betweenC3AndC4, clickOnBench, expectVerdict, keys, oneWay, severalWays, waitForMaze,
+  betweenC3AndC4, clickOnBench, drawing, expectVerdict, keys, oneWay, severalWays, waitForMaze,
 } from "./support/game.mjs"
 
 const patience = 3000
@@ -58,3 +58,38 @@ test("a link is opened or refused while the script is unanswered", () =>
     await keys(tab, "nn")
     assert.deepEqual(await tab.texts(".story"), ["You've reached the center in 2 steps."])
   }))
+
+// Each way of asking for a maze to be judged, and the answer that has to come.
+const errands = [
+  async tab => {
+    await tab.visit(severalWaysLink)
+    await waitForMaze(tab, patience)
+    assert.deepEqual(await tab.texts("h2"), [refusal])
+  },
+  async tab => {
+    await tab.click("New 5 × 5")
+    await expectVerdict(tab, oneWay, patience)
+    await tab.click("Play")
+    await waitForMaze(tab, patience)
+    assert.deepEqual(await tab.texts("#cord-left"), ["2 of 2"])
+  },
+  async (tab, draw) => {
+    const sides = Array.from({ length: draw(1, 8) }, () => 5 + 2 * draw(0, 2))
+    for (const side of sides) await tab.click(`New ${side} × ${side}`)
+    await expectVerdict(tab, `One way through, in ${(sides.at(-1) - 1) / 2} steps.`, patience)
+  },
+]
+
+for (const seed of [1, 2, 3]) {
+  test(`whatever becomes of each request for the script, the right answer comes in time (${seed})`, () => {
+    const [draw, drawFate] = [drawing(seed), drawing(seed + 100)]
+    const fates = [() => true, () => false, () => new Promise(() => {}), () => sleep(drawFate(0, 4000), true)]
+    return withSignal(() => fates[drawFate(0, fates.length - 1)](), async tab => {
+      await tab.visit("/?maze=1")
+      for (let i = 0; i < 15; i++) {
+        await tab.click("Workshop")
+        await errands[draw(0, errands.length - 1)](tab, draw)
+      }
+    })
+  })
+}
