@@ -71,8 +71,10 @@ its title. Rooms are named by column and row, and a post by the room above it an
   typing is one change. Two tabs share the draft, and a change in one ends the other's *Undo*.
 - **The verdict** counts the shortest ways of up to 40 steps: one, more than one, or none. It's "Too
   open to judge" if the search would have to try more than **100,000 steps** in all, whether it tries
-  left or right first. It runs in a worker, so editing never waits. *Show the way* draws one way or
-  two, stays on as you edit, and isn't a hint.
+  left or right first. It runs in a worker, so editing needn't wait. If the worker's script fails, or
+  hasn't come within a second, the page does the judging itself. So a verdict, or a link's maze or
+  refusal, comes within three seconds, and a script that comes later changes nothing on show.
+  *Show the way* draws one way or two, stays on as you edit, and isn't a hint.
 - **Play** and **Copy link** need a verdict of one way, and the cord is as long as that way. The link
   is `/?made=` and a code that holds the whole maze and its title, 342 characters at most. One that's
   damaged, or whose verdict isn't one way, is refused and saves nothing.
@@ -172,7 +174,7 @@ game's code.
   the tests try them all. The hardest takes about 25,500 steps. They also judge drawn numbered mazes,
   and compare the verdicts of drawn drafts with the model. Outside the tests, a copy of every
   numbered maze was judged once. Each had one way, and none took over 17,000 steps. No test times a
-  verdict. By hand, in Chromium on a server, the slowest link that was found took 0.3 s to load and
+  hard verdict. By hand, in Chromium on a server, the slowest link that was found took 0.3 s to load and
   refuse. Since then, a search that runs out of steps also tries left first, which at most doubles
   its work. Two links that are too open were timed again, and took under 0.3 s.
 - **Links.** Drawn drafts come back from their links. Three links that a separate program wrote are
@@ -182,8 +184,10 @@ game's code.
   at 41 limits. The model solves each mirrored chamber. The button, the key, the form, Undo, the
   refusal and two tabs are tested on the page.
 - **The workshop and the shelf:** editing by mouse, touch and keys, Undo, that an earlier draft's
-  verdict isn't shown, two tabs, and damage to the draft or to any one character of the shelf. The
-  tests only simulate the worker.
+  verdict isn't shown, two tabs, and damage to the draft or to any one character of the shelf.
+- **A poor signal.** With a real worker, requests for its script are answered, cut, delayed or left
+  open, and each verdict, maze or refusal has to come within three seconds. Those drafts are easy
+  ones. By hand, with no script, a link that's too open was refused in 1.2 s.
 - **The rest:** the solver, against trying every walk, what the page says, the pointer and the keys,
   medals, and saving, also from two tabs. The tests see which sound is asked for, but not how it sounds.
 

@@ -1,7 +1,9 @@
 import icons { Icon }
+import worker
 import widgets/toasts
 import widgets/tooltips
 import ./address
+import ./background
 import ./board { Board }
 import ./copier { Copier, WebCopier }
 import ./cues
@@ -20,6 +22,9 @@ import ./workshop_screen { Workshop }
 with Speaker = WebSpeaker {}, Copier = WebCopier {}
 
 claim never uses Speaker.play except [cues.play]
+
+// Code that used a worker directly could wait for ever for its script.
+claim never uses worker.Workers except [background.run]
 
 view Page() {
   var shows_help = false

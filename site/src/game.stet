@@ -1,8 +1,8 @@
 // The maze that's open, and the walk that's being drawn in it.
 import router
-import worker
 import extra/undo { History }
 import ./address
+import ./background
 import ./chambers { Level, chambers }
 import ./cues
 import ./draft { Draft, Title }
@@ -75,8 +75,7 @@ fn follow_link(code: Text) {
   replay.stop()
   draft = link.read(code) else return refuse(code)
   if @source != :made(draft) {
-    // A page that has gone offline may not be able to start a worker.
-    judged = await worker.run(() => made.level_of(draft)) else made.level_of(draft)
+    judged = await background.run(() => made.level_of(draft))
     open(:made(draft), judged else return refuse(code))
   }
 

@@ -1,8 +1,8 @@
 // The player's one draft, the changes to it, and its verdict.
 import storage
-import worker
 import extra/undo { History }
 import ./address
+import ./background
 import ./draft { Draft, Period, Side, Title, longest_title }
 import ./draft_words
 import ./grid { Spot }
@@ -46,9 +46,7 @@ task judge_draft {
   restart on @current.maze
 
   maze = @current.maze
-
-  // A page that has gone offline may not be able to start a worker.
-  given = await worker.run(() => judge.judge(maze)) else judge.judge(maze)
+  given = await background.run(() => judge.judge(maze))
   @judged = (maze, given)
 }
 

@@ -59,6 +59,18 @@ test("a link is opened or refused while the script is unanswered", () =>
     assert.deepEqual(await tab.texts(".story"), ["You've reached the center in 2 steps."])
   }))
 
+test("a script that's only slow is fetched once, and not again for each verdict", () => {
+  let requests = 0
+  return withSignal(() => sleep(1500, ++requests), async tab => {
+    await tab.visit("/?workshop")
+    await expectVerdict(tab, oneWay, patience)
+    await sleep(3000)
+    await clickOnBench(tab, betweenC3AndC4)
+    await expectVerdict(tab, severalWays, patience)
+    assert.equal(requests, 1)
+  })
+})
+
 // Each way of asking for a maze to be judged, and the answer that has to come.
 const errands = [
   async tab => {
