@@ -1,7 +1,10 @@
+import random
 import test_tabs { BrowserTab, css, open_blank_tab, open_tab }
 import ./draft_helpers { chamber_copy, changed, odd_answer, odd_code, odd_title, titled, walled }
 import ./helpers { answers }
-import ./page_helpers { Silence, follow, keys, open_link, shown_title, verdict, wait_for_maze }
+import ./page_helpers {
+  Silence, all_saved, follow, keys, open_link, shown_title, verdict, wait_for_maze,
+}
 import ./speaker { Speaker }
 
 with test_tabs, Speaker = Silence {}
@@ -44,6 +47,50 @@ test "the last one opened comes first, and choosing one plays it" {
   open_titled(tab, chamber_copy(3), "Drei")
   keys(other, "e")
   expect on_shelf(tab).0 == ["Drei", "Zwei", "One"]
+}
+
+// Each tab starts from the same save and hears nothing of the others, as if it were in a browser of
+// its own. Then all that they wrote lands in `home`'s storage.
+fn open_at_once(home: BrowserTab, numbers: [Int]) {
+  before = all_saved(home)
+  for i, number in numbers {
+    tab = open_blank_tab(browser: "apart {i}")
+    for (key, text) in before { tab.store(:local, key, text) }
+    open_numbered(tab, number)
+    for (key, text) in all_saved(tab) {
+      if not before.has((key, text)) { home.store(:local, key, text) }
+    }
+  }
+}
+
+fn open_numbered(tab: BrowserTab, number: Int) {
+  open_titled(tab, chamber_copy(number), Title.of("{number}") else panic("it's short"))
+}
+
+test "mazes that are opened at once are each listed once, ahead of the older ones" {
+  set_time_limit(2m)
+  var rng = random.new(each(0..30))
+  older = List.filled_by(rng.below(3), _ => 1 + rng.below(5))
+  together = List.filled_by(2 + rng.below(3), _ => 1 + rng.below(5))
+
+  home = open_tab("/")
+  var rest = List<Text>()
+  for number in older {
+    open_numbered(home, number)
+    if home.is_visible("Hint") { keys(home, answers[number - 1]) }
+    rest.retain(it => it != "{number}")
+    if not together.has(number) { rest.insert(0, "{number}") }
+  }
+
+  open_at_once(home, together)
+  (titles, _, gold) = on_shelf(home)
+  newest = [1, 2, 3, 4, 5].filter(it => together.has(it)).map(it => "{it}")
+  expect titles.size == newest.size + rest.size
+  expect titles[..newest.size].sorted() == newest and titles[newest.size..] == rest
+  expect gold.sorted() == [1, 2, 3, 4, 5].filter(it => older.has(it)).map(it => "{it}")
+
+  open_numbered(home, 6)
+  expect on_shelf(home).0 == ["6"] + titles
 }
 
 test "a hint costs the gold, and Show the way doesn't" {
