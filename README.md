@@ -79,12 +79,15 @@ its title. Rooms are named by column and row, and a post by the room above it an
   is `/?made=` and a code that holds the whole maze and its title, 342 characters at most. One that's
   damaged, or whose verdict isn't one way, is refused and saves nothing.
 - **The shelf** lists each made maze that you've opened, last opened first, with the title that it
-  was last opened under, and its medal.
+  was last opened under, and its medal. Each is there once, however many tabs opened together, unless
+  storage is full, blocked or damaged. Those opened at the same moment come in any order among
+  themselves. While an entry can't be saved, the page says so, and tries again at each change to the shelf.
 
 A made maze plays like any other, but has no *Next maze*. Its cord and medal are shared by every
 title of the same maze, and never with a chamber or a numbered maze. They're kept in its entry on the
 shelf. A damaged entry counts as never opened, and a damaged draft as a new one of 5. Neither costs
-anything else.
+anything else. Each entry is saved under a key of its own. A shelf that an earlier version saved under
+one key is left as it is, and counts for each maze that has no readable entry of its own.
 
 ## The rules
 
@@ -184,7 +187,9 @@ game's code.
   at 41 limits. The model solves each mirrored chamber. The button, the key, the form, Undo, the
   refusal and two tabs are tested on the page.
 - **The workshop and the shelf:** editing by mouse, touch and keys, Undo, that an earlier draft's
-  verdict isn't shown, two tabs, and damage to the draft or to any one character of the shelf.
+  verdict isn't shown, two tabs, full storage, and damage to the draft, to an entry, or to any one
+  character of an earlier version's shelf. Drawn sets of mazes are opened by tabs that hear nothing
+  of each other, and five links are opened at once in real tabs, ten times over.
 - **A poor signal.** With a real worker, requests for its script are answered, cut, delayed or left
   open, and each verdict, maze or refusal has to come within three seconds. Those drafts are easy
   ones. By hand, with no script, a link that's too open was refused in 1.2 s.

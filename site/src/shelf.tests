@@ -1,5 +1,5 @@
 import random
-import test_tabs { BrowserTab, css, open_blank_tab, open_tab }
+import test_tabs { BrowserTab, css, open_blank_tab, open_tab, wait }
 import ./draft_helpers { chamber_copy, changed, odd_answer, odd_code, odd_title, titled, walled }
 import ./helpers { answers }
 import ./page_helpers {
@@ -128,8 +128,10 @@ test "damage to one entry costs no other, nor the draft or a chamber" {
     (`"Damaged"`, "[".repeat(20_000)),
     (maze, maze[1..]),
   )
-  text = tab.stored(:local, "cord-and-gates.shelf") else ""
-  tab.store(:local, "cord-and-gates.shelf", text.replace(part, damaged))
+  for (key, text) in all_saved(tab) {
+    tab.store(:local, key, (text else "").replace(part, damaged))
+  }
+
   tab.reload()
   expect on_shelf(tab) == (["Begun", "Won"], ["Won"], ["Won"])
   expect tab.value("Title") == "Mine" and tab.texts(css("nav .unaided")) == ["1"]
@@ -142,14 +144,14 @@ test "damage to one entry costs no other, nor the draft or a chamber" {
   expect on_shelf(tab) == (["Mended", "Begun", "Won"], ["Won"], ["Won"])
 }
 
-test "whichever one character of the shelf is damaged, at most one entry is lost" {
+test "whichever one character of an earlier version's shelf is damaged, at most one entry is lost" {
   entries = ["A1-A2", "A1-B1", "B1-B2"].map(wall => Entry {
     maze: link.maze_code(walled(5, wall)),
     title: "a \"b\"\n",
     visit: Visit { route: [:north], had_hint: true },
   })
 
-  text = write_shelf(Shelf { entries })
+  text = entries.map(it => json.encode(it)).join("\n\n")
   expect read_shelf(text + "\n" + text)?.entries == entries
   for at in 0..text.size {
     for stray in ["", "x", "\"", "\n", "\{"] {
@@ -157,4 +159,106 @@ test "whichever one character of the shelf is damaged, at most one entry is lost
       expect entries.count(it => kept.has(it)) >= 2
     }
   }
+}
+
+// As it was saved when the whole shelf had one key.
+const earlier_shelf = [
+  `{"maze":"AQUCBAAkEpoNIAAAAAAAAQAAAAAAAAAAAB3rX-Ug","title":"Gold","visit":{"route":["east","east","north","west","north","north","west","south"],"is_solved":true,"had_hint":false}}`,
+  `{"maze":"AQUCAwAkkkkBVAAAAAAAAAAGAAAZAAAAAABvFL0P","title":"Hinted","visit":{"route":["west","north","east","east","east","north","west","west"],"is_solved":true,"had_hint":true}}`,
+  `{"maze":"AQUCBABDUFAhEQAAGQAAGQAAAAAAHQAAAABs54px","title":"Begun","visit":{"route":["east"],"is_solved":false,"had_hint":false}}`,
+].join("\n\n")
+
+fn open_with_shelf(text: Str) -> BrowserTab {
+  tab = open_blank_tab()
+  tab.store(:local, "cord-and-gates.shelf", text)
+  tab.visit("/")
+  tab
+}
+
+test "an earlier version's shelf keeps its titles, order, medals and cords" {
+  tab = open_with_shelf(earlier_shelf)
+  expect on_shelf(tab) == (["Gold", "Hinted", "Begun"], ["Gold", "Hinted"], ["Gold"])
+  tab.click("Begun")
+  wait_for_maze(tab)
+  expect tab.texts(css("#step")) == ["Step 1"]
+
+  open_titled(tab, chamber_copy(4), "New")
+  open_titled(tab, chamber_copy(1), "Again")
+  tab.click("Start over")
+  tab.reload()
+  wait_for_maze(tab)
+  expect tab.texts(css("#step")) == ["Step 0"]
+  expect on_shelf(tab) == (["Again", "New", "Begun", "Gold"], ["Again", "Gold"], ["Gold"])
+}
+
+test "damage to one entry of an earlier version's shelf costs no other" {
+  (part, damaged) = each((`"Hinted"`, `"Hinted`), (`"Hinted"`, "[".repeat(20_000)), ("AQUCAw", "x"))
+  tab = open_with_shelf(earlier_shelf.replace(part, damaged))
+  open_titled(tab, chamber_copy(4), "New")
+  expect on_shelf(tab) == (["New", "Gold", "Begun"], ["Gold"], ["Gold"])
+}
+
+test "an entry with the last turn that there is doesn't stop another from being saved" {
+  tab = open_blank_tab()
+  entry = Entry { maze: link.maze_code(chamber_copy(1)), title: "Last", turn: Size.max_items() }
+  tab.store(:local, key_prefix + entry.maze, json.encode(entry))
+  open_titled(tab, chamber_copy(2), "New")
+  expect on_shelf(tab).0.sorted() == ["Last", "New"]
+}
+
+fn is_warned(tab: BrowserTab) -> Bool {
+  wait(1s)
+  tab.has_text(css(".toasts"), "Your changes couldn't be saved on this device.")
+}
+
+test "while storage is full the page warns and plays on, and the next save keeps it all" {
+  tab = open_tab("/?workshop")
+  tab.set_storage_full(true)
+  for side in [5, 7] {
+    tab.click("Workshop")
+    tab.click("New {side} × {side}")
+    tab.type("Title", "{side}")
+    _ = verdict(tab)
+    tab.click("Play")
+    wait_for_maze(tab)
+    keys(tab, "nn")
+    tab.hide()
+    tab.show()
+    expect tab.texts(css("#step")) == ["Step 2"] and is_warned(tab)
+  }
+
+  tab.set_storage_full(false)
+  keys(tab, "n")
+  expect not is_warned(tab)
+  expect on_shelf(open_tab("/")) == (["7", "5"], ["7", "5"], ["7", "5"])
+}
+
+test "Try again saves a step once there's room" {
+  tab = open_link(chamber_copy(2))
+  tab.set_storage_full(true)
+  keys(tab, "e")
+  tab.click("Try again")
+  expect is_warned(tab)
+  tab.set_storage_full(false)
+  tab.click("Try again")
+  expect not is_warned(tab) and open_link(chamber_copy(2)).texts(css("#step")) == ["Step 1"]
+}
+
+test "a tab that hasn't heard of a win doesn't spoil its gold" {
+  (tab, other) = (open_link(titled(chamber_copy(2), "Two")), open_blank_tab(browser: "apart"))
+  open_titled(other, chamber_copy(2), "Two")
+  keys(other, answers[1])
+  for (key, text) in all_saved(other) { tab.store(:local, key, text, is_heard: false) }
+  tab.click("Hint")
+  expect on_shelf(tab) == (["Two"], ["Two"], ["Two"])
+}
+
+test "a step that couldn't be saved doesn't cost the medal that another tab then wins" {
+  tab = open_link(titled(chamber_copy(2), "Two"))
+  tab.set_storage_full(true)
+  keys(tab, "e")
+  tab.set_storage_full(false)
+  keys(open_link(titled(chamber_copy(2), "Two")), answers[1])
+  tab.click("Start over")
+  expect on_shelf(open_tab("/")) == (["Two"], ["Two"], ["Two"])
 }
