@@ -119,6 +119,23 @@ class Tab {
     return this.run(it => [...document.querySelectorAll(it)].map(part => part.textContent), selector)
   }
 
+  // How light each pixel is, from 0 to 1, in and just around an element.
+  async picture(selector) {
+    const clip = await this.run(it => {
+      const { x, y, width, height } = document.querySelector(it).getBoundingClientRect()
+      return { x: scrollX + x - 4, y: scrollY + y - 4, width: width + 8, height: height + 8, scale: 1 }
+    }, selector)
+    const { data } = await this.send("Page.captureScreenshot", { clip })
+    return this.run(async png => {
+      const image = await createImageBitmap(new Blob([Uint8Array.from(atob(png), it => it.charCodeAt(0))]))
+      const pen = new OffscreenCanvas(image.width, image.height).getContext("2d")
+      pen.drawImage(image, 0, 0)
+      const light = Array.from(pen.getImageData(0, 0, image.width, image.height).data, it => (it / 255) ** 2.2)
+      return Array.from({ length: light.length / 4 }, (_, i) =>
+        .2126 * light[4 * i] + .7152 * light[4 * i + 1] + .0722 * light[4 * i + 2])
+    }, data)
+  }
+
   async clickAt({ x, y }) {
     for (const type of ["mousePressed", "mouseReleased"]) {
       await this.send("Input.dispatchMouseEvent", { type, x, y, button: "left", clickCount: 1 })
