@@ -3,7 +3,7 @@
 import assert from "node:assert/strict"
 import { test } from "node:test"
 import { withBrowser } from "./support/chromium.mjs"
-import { keys } from "./support/game.mjs"
+import { expectVerdict, keys, oneWay, waitForMaze } from "./support/game.mjs"
 
 // WCAG asks this much of anything that isn't text.
 const contrasts = (a, b) => (Math.max(a, b) + .05) / (Math.min(a, b) + .05) >= 3
@@ -77,3 +77,67 @@ inForcedColors("the chosen tool stands out", async tab => {
   for (const place of [1, 2, 3]) inks.push(ink(await tab.picture(`.buttons > :nth-child(${place})`)))
   assert(inks[1] > 2 * Math.max(inks[0], inks[2]), "Gates looks like Walls or Entrance")
 })
+
+// Calls `check` with a selector for each part that matches, in a game and then in the workshop.
+// Parts that have the same tag and classes, in the same kind of parent, count as one.
+async function forEachPart(tab, selector, check) {
+  const checkAll = async () => {
+    await lookAway(tab)
+    const names = await tab.run(wanted => [...document.querySelectorAll(wanted)]
+      .filter(part => part.getBoundingClientRect().height > 1 && !part.closest(".table"))
+      .map(part => part.dataset.part = [part.parentNode, part]
+        .map(it => [it.localName, ...it.classList].join(".")).join(" ")), selector)
+    assert(names.length > 0)
+    for (const name of new Set(names)) await check(`[data-part="${name}"]`)
+  }
+
+  await tab.visit("/?maze=12")
+  await keys(tab, "eeeennn")
+  await checkAll()
+
+  await tab.click("Workshop")
+  await expectVerdict(tab, oneWay)
+  await tab.click("Play")
+  await waitForMaze(tab)
+  await keys(tab, "nn")
+  await tab.click("Workshop")
+  await expectVerdict(tab, oneWay)
+  await checkAll()
+}
+
+inForcedColors("every word, icon and bar stands out from what's behind it", tab =>
+  forEachPart(tab, ".page :is(svg, :not(:has(*))):not(svg *, :disabled, :disabled *, .to-come)", async part => {
+    const setOpacity = opacity => tab.run((it, to) => { document.querySelector(it).style.opacity = to }, part, opacity)
+    const shown = await tab.picture(part)
+    await setOpacity("0")
+    const hidden = await tab.picture(part)
+    await setOpacity("")
+    const ground = hidden.toSorted((a, b) => a - b)[hidden.length >> 1]
+    const standsOut = shown.filter((light, i) => contrasts(light, hidden[i]) && contrasts(light, ground))
+    assert(standsOut.length >= 10, `${part} can't be seen`)
+  }))
+
+// Gives a part each set of attributes in turn.
+async function expectStatesDiffer(tab, part, states) {
+  const looks = []
+  for (const state of states) {
+    await tab.run((it, { classes = {}, ...properties }) => {
+      const element = Object.assign(document.querySelector(it), properties)
+      for (const name in classes) element.classList.toggle(name, classes[name])
+    }, part, state)
+    looks.push(await tab.picture(part))
+  }
+
+  expectAllDiffer(looks, part)
+}
+
+inForcedColors("every button that can be on looks different when it's off", tab =>
+  forEachPart(tab, "[aria-pressed]", part =>
+    expectStatesDiffer(tab, part, [{ ariaPressed: "true" }, { ariaPressed: "false" }])))
+
+inForcedColors("every medal tells its three states apart, whether or not its maze is open", tab =>
+  forEachPart(tab, ".medal", part => expectStatesDiffer(tab, part, ["page", null].flatMap(ariaCurrent => [
+    { ariaCurrent, classes: { solved: true, unaided: true } },
+    { ariaCurrent, classes: { solved: true, unaided: false } },
+    { ariaCurrent, classes: { solved: false, unaided: false } },
+  ]))))
