@@ -48,6 +48,10 @@ under 400 px high, or within 960 by 450. The first two of those limits grow with
 With a default font of 16 to 32 px, every control can be scrolled into view and clicked. The board
 stays put only where the controls are beside it, and scrolls with them where they're below it.
 
+In forced colors, light or dark, an unsolved maze has a thin ring, one solved with hints a thick ring,
+and a gold one a full disc, on the shelf too. The maze that's open has a second ring. The chosen tool
+is highlighted, as are *Sound* and *Show the way* while they're on, and the slider shows the cord.
+
 ## The workshop
 
 *Workshop*, at the top of every maze, shows your one draft, which outlasts a reload. *New* starts an
@@ -163,6 +167,9 @@ game's code.
 - **Large fonts.** In six fonts from 16 to 32 px, six screens are each measured in 27 windows, most of
   them drawn, from 320 px either way. Every control has to scroll into view with nothing on top of it,
   and nothing may overlap or run over its width.
+- **Forced colors.** In pictures of Chromium's light and dark themes, each kind of word, icon and bar
+  beside the board has to stand out, and each state of a medal or a button to differ from its others.
+  No real Windows theme has been tried.
 - **The puzzles.** Each maze has exactly one way through, which takes all of the cord. From the
   second on, it needs the links, as defined under Choices. No two gates share a doorway,
   and none swings into a wall. This is checked on every chamber, and on about 200 drawn numbers,
@@ -217,7 +224,7 @@ then open, and that's fine.
 
 ## The code
 
-It's all in site/src.
+It's all in site/src. The scripts in site/test drive the built site, for what a page test can't arrange.
 
 | Part | Files |
 |-|-|
@@ -225,7 +232,7 @@ It's all in site/src.
 | Mazes | plan reads a drawing, chambers has twelve, builder makes more, and levels numbers them |
 | What follows from a walk | solver, jams, words, shapes |
 | Made mazes | draft, mirror, judge, made, link, draft_words |
-| State and input | address, game, progress, pointer, keyboard, cues, speaker |
+| State and input | address, game, progress, pointer, keyboard, cues, speaker, background |
 | The workshop's state and input | workshop, tools, shelf, copier |
 | Views | app, board, masonry, gates, cord, timeline, panel, picker, help |
 | The workshop's views | workshop_screen, bench, gate_form |

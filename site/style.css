@@ -42,7 +42,11 @@ h1, h2, h3 { font-family: var(--font-heading); letter-spacing: 0 }
 
 .settings { display: flex; flex: none; gap: .25rem }
 .settings [aria-current] { box-shadow: inset 0 0 0 2px var(--cord) }
-.settings [aria-pressed=true]:not(:hover) { background: none }
+
+/* In forced colors, the look gives a pressed button the theme's own pair of colors. */
+@media (forced-colors: none) {
+  .settings [aria-pressed=true]:not(:hover) { background: none }
+}
 
 main {
   display: grid;

@@ -54,3 +54,18 @@ nav .medal { flex: 0 1 auto; min-width: 0; height: auto; aspect-ratio: 1 }
   nav .medal { flex: none; width: 1.8rem; height: 1.8rem; font-size: .75rem }
   .medal[aria-current] { box-shadow: 0 0 0 2px var(--cord) }
 }
+
+/* A theme has too few colors, so a medal is a thick ring, and a gold one a full disc. */
+@media (forced-colors: active) {
+  .medal, .medal:is(:hover, [aria-current], .solved) {
+    forced-color-adjust: none;
+    border-color: LinkText;
+    outline-color: CanvasText;
+    background: Canvas;
+    color: LinkText;
+  }
+
+  .medal[aria-current] { box-shadow: 0 0 0 2px Canvas, 0 0 0 4px Highlight }
+  .medal.solved { place-content: center; border: 4px solid }
+  .medal.unaided { border-color: LinkText; background: LinkText; color: Canvas }
+}

@@ -115,3 +115,10 @@
   .track .chime, .lane .mark { max-width: min(8.5%, var(--bell-gap) * .96) }
   .lane .mark :global(svg) { width: 70%; height: 70% }
 }
+
+/* A theme takes away any background but its own, and leaves an icon's colors alone. */
+@media (forced-colors: active) {
+  .laid, .jam { background: CanvasText }
+  .track .chime, .track .chime.rung { color: CanvasText }
+  .track .chime.rung, .name :global(.emblem) { fill: CanvasText }
+}

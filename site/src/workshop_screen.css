@@ -10,7 +10,10 @@
 
 .buttons { display: flex; flex-wrap: wrap; gap: .5rem }
 .buttons > * { flex: auto; min-width: 0; height: 2.6rem; padding-inline: .6rem }
-.buttons [aria-pressed=true] { background: var(--parchment); color: var(--night) }
+
+@media (forced-colors: none) {
+  .buttons [aria-pressed=true] { background: var(--parchment); color: var(--night) }
+}
 
 .fields { display: grid; grid-template-columns: minmax(0, 1fr) auto; align-items: start; gap: .5rem }
 .fields small { color: var(--faint) }
