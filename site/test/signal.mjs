@@ -1,7 +1,7 @@
 #!/usr/bin/env node
 // Judges mazes with a real worker, whose script comes over a poor connection.
 import assert from "node:assert/strict"
-import { test } from "node:test"
+import { describe, test } from "node:test"
 import { setTimeout as sleep } from "node:timers/promises"
 import { withBrowser } from "./support/chromium.mjs"
 import {
@@ -92,16 +92,18 @@ const errands = [
   },
 ]
 
-for (const seed of [1, 2, 3]) {
-  test(`whatever becomes of each request for the script, the right answer comes in time (${seed})`, () => {
-    const [draw, drawFate] = [drawing(seed), drawing(seed + 100)]
-    const fates = [() => true, () => false, () => new Promise(() => {}), () => sleep(drawFate(0, 4000), true)]
-    return withSignal(() => fates[drawFate(0, fates.length - 1)](), async tab => {
-      await tab.visit("/?maze=1")
-      for (let i = 0; i < 15; i++) {
-        await tab.click("Workshop")
-        await errands[draw(0, errands.length - 1)](tab, draw)
-      }
+describe("the right answer comes in time, whatever becomes of each request", { concurrency: true }, () => {
+  for (const seed of [1, 2, 3]) {
+    test(`mix ${seed}`, () => {
+      const [draw, drawFate] = [drawing(seed), drawing(seed + 100)]
+      const fates = [() => true, () => false, () => new Promise(() => {}), () => sleep(drawFate(0, 4000), true)]
+      return withSignal(() => fates[drawFate(0, fates.length - 1)](), async tab => {
+        await tab.visit("/?maze=1")
+        for (let i = 0; i < 15; i++) {
+          await tab.click("Workshop")
+          await errands[draw(0, errands.length - 1)](tab, draw)
+        }
+      })
     })
-  })
-}
+  }
+})
