@@ -227,3 +227,27 @@ test "on a phone held either way, all of the workshop can be reached, and nothin
 
   expect unseen == []
 }
+
+test "each layout gives way to the next at its limits" {
+  set_time_limit(2m)
+  (address, board_id) = each(("/?maze=12", "#board"), ("/?workshop", "#bench"))
+  tab = open_tab(address)
+  for (width, height, is_at_foot) in [
+    (672, 600, true), (960, 450, true), (1000, 399, true), (500, 320, true), (673, 600, false),
+    (961, 450, false), (960, 451, false), (1000, 400, false), (499, 320, false),
+  ] {
+    tab.resize(width, height)
+    (mazes, rest) = (tab.bounding_box(css("nav")), tab.bounding_box(css("main")))
+    expect if is_at_foot { is_above(rest, mazes) } else { is_above(mazes, rest) }
+  }
+
+  for (width, height, is_beside) in [
+    (499, 320, false), (896, 1000, false), (500, 320, true), (897, 1000, true),
+  ] {
+    tab.resize(width, height)
+    (title, board) = (tab.bounding_box(css("h2")), tab.bounding_box(css(board_id)))
+    expect if is_beside { board.x + board.width <= title.x } else { is_above(title, board) }
+  }
+}
+
+fn is_above(upper: BoundingBox, lower: BoundingBox) -> Bool { upper.y + upper.height <= lower.y }

@@ -5,8 +5,8 @@ import ./draft_helpers { chamber_copy, changed, mirrored, post_of, room, titled,
 import ./helpers { answers }
 import ./link
 import ./page_helpers {
-  Silence, all_saved, click_on, drawn_cord, drawn_walls, follow, keys, open_workshop, plan_gate,
-  prompt, status, toggle_walls, verdict, wait_for_maze,
+  Silence, all_saved, click_on, drawn_cord, drawn_walls, follow, gate_choices, keys, open_workshop,
+  plan_gate, prompt, status, toggle_walls, verdict, wait_for_maze,
 }
 import ./shapes
 import ./speaker { Speaker }
@@ -17,7 +17,7 @@ fn gate_form(tab: BrowserTab, name: Str) -> List<Text> {
   tab.click("Gates")
   click_on(tab, post_of(name))
   expect tab.is_enabled("Remove gate")
-  ["Color", "Shuts first", "Motion"].map(it => tab.value(it))
+  gate_choices(tab)
 }
 
 fn expect_entrance(tab: BrowserTab, name: Str) {

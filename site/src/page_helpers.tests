@@ -69,6 +69,10 @@ pub fn plan_gate(tab: BrowserTab, room: Str, color: Str, doorway: Str, motion: S
   tab.type("Motion", motion)
 }
 
+pub fn gate_choices(tab: BrowserTab) -> List<Text> {
+  ["Color", "Shuts first", "Motion"].map(it => tab.value(it))
+}
+
 pub fn prompt(tab: BrowserTab) -> Text { tab.texts(css(".prompt")).join("") }
 
 pub fn drawn_walls(tab: BrowserTab) -> Text { tab.attribute(css(".wall"), "d") else "" }

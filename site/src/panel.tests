@@ -1,7 +1,7 @@
 import test_tabs { BrowserTab, css, open_tab, wait }
 import ./helpers { answers }
 import ./keyboard
-import ./page_helpers { Silence, drag, drawn_cord, keys, status }
+import ./page_helpers { Silence, drag, drawn_cord, keys, status, wait_for_maze }
 import ./speaker { Speaker }
 
 with test_tabs, Speaker = Silence {}
@@ -185,4 +185,31 @@ test "a cut by key keeps the steps before it, and an Undo outlasts a reload" {
   tab.press("z")
   tab.reload()
   expect tab.texts(css("#step")) == ["Step 4"]
+}
+
+test "a look at the workshop ends a chamber's Undo, but no other maze's" {
+  set_time_limit(120s)
+  (number, steps, after_undo) = each((2, "eenw", "Step 0"), (13, "wwwn", "Step 4"))
+  tab = open_tab("/?maze={number}")
+  wait_for_maze(tab)
+  keys(tab, steps)
+  expect tab.texts(css("#step")) == ["Step 4"]
+  tab.press("r")
+  tab.click("Workshop")
+  tab.back()
+  tab.press("z")
+  expect tab.texts(css("#step")) == [after_undo]
+}
+
+test "the story follows a walk through chamber 3" {
+  tab = open_tab("/?maze=3")
+  for (steps, story) in [
+    ("eenn", "The bell rings, and every gate swings."),
+    ("wnw", "The cord has jammed gold."),
+    ("w", "The bell rings, and every gate sticks."),
+    ("wsee", "You've reached the center in 12 steps. The cord held 1 gate open from afar."),
+  ] {
+    keys(tab, steps)
+    expect status(tab) == story
+  }
 }

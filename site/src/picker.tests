@@ -1,6 +1,6 @@
 import test_tabs { BrowserTab, becomes_true, css, open_blank_tab, open_tab, wait }
 import ./helpers { answers, thirteenth_answer }
-import ./page_helpers { Silence, drawn_cord, keys, status }
+import ./page_helpers { Silence, drawn_cord, keys, status, wait_for_maze }
 import ./published { published }
 import ./shapes
 import ./speaker { Speaker }
@@ -43,6 +43,25 @@ test "a chamber stays solved, and the page opens at the first that isn't" {
 test "an address that names no maze opens the first" {
   tab = open_tab("/?maze=0")
   expect title(tab) == "The Bell" and tab.address() == "/?maze=1"
+}
+
+test "an address that names no maze opens the first that's unsolved" {
+  tab = open_tab("/")
+  keys(tab, answers[0])
+  tab.visit(each("/?maze=1000000", "/?maze=two"))
+  expect title(tab) == "The Wedge" and tab.address() == "/?maze=2"
+}
+
+test "in an address, a made maze outranks the workshop, and that outranks a number" {
+  tab = open_tab("/")
+  keys(tab, answers[0])
+  tab.visit("/?maze=3&workshop")
+  expect tab.count(css("#bench")) == 1
+  tab.visit("/?maze=3&workshop&made=x")
+  wait_for_maze(tab)
+  expect title(tab) == "This link doesn't hold a playable maze"
+  tab.click("Play the chambers")
+  expect title(tab) == "The Wedge" and tab.address() == "/?maze=2"
 }
 
 test "two tabs don't lose each other's progress" {
@@ -176,4 +195,19 @@ test "a link opens the maze that was first published under its number" {
   expect tab.attribute(css(".wall"), "d") == shapes.walls(pinned.maze())
   keys(tab, pinned.answer)
   expect status(tab).starts_with("You've reached the center in {pinned.answer.size} steps.")
+}
+
+test "a numbered maze that's won leads on to the next, unless it's the last" {
+  set_time_limit(120s)
+  (number, answer, held, last_button) = each(
+    (1000, "eeennnnnwswwnnwwsssee", "2 gates", "Next maze"),
+    (999_999, "wwwwneeneeeennenwnnnwswsessw", "1 gate", "Edit a copy"),
+  )
+  tab = open_tab("/?maze={number}")
+  expect becomes_true(10s, () => title(tab) == "Uncharted Maze {number}")
+  expect tab.texts(css("#cord-left")) == ["{answer.size} of {answer.size}"]
+  keys(tab, answer)
+  expect status(tab)
+    == "You've reached the center in {answer.size} steps. The cord held {held} open from afar."
+  expect tab.is_visible("Replay") and tab.texts(css(".tools > :last-child")) == [last_button]
 }

@@ -198,6 +198,33 @@ test "damage to one entry of an earlier version's shelf costs no other" {
   expect on_shelf(tab) == (["New", "Gold", "Begun"], ["Gold"], ["Gold"])
 }
 
+test "an earlier version's entry counts just while the maze has no readable one of its own" {
+  maze = link.maze_code(Draft(5))
+  text = json.encode(Entry { maze, title: "Old", visit: Visit { route: [:north], had_hint: true } })
+  tab = open_with_shelf(text)
+  open_titled(tab, Draft(5), "New")
+  expect tab.texts(css("#step")) == ["Step 1"]
+  keys(tab, "n")
+  expect on_shelf(tab) == (["New"], ["New"], [])
+
+  tab.store(:local, key_prefix + maze, "\{")
+  tab.reload()
+  expect on_shelf(tab) == (["Old"], [], [])
+  tab.click("Old")
+  wait_for_maze(tab)
+  expect tab.texts(css("#step")) == ["Step 1"]
+  expect tab.stored(:local, "cord-and-gates.shelf") == text
+}
+
+test "a whole entry is listed only if it's under its own maze's key" {
+  (side, titles) = each((5, ["Five"]), (7, List<Text>()))
+  entry = Entry { maze: link.maze_code(Draft(5)), title: "Five" }
+  tab = open_blank_tab()
+  tab.store(:local, key_prefix + link.maze_code(walled(side, "")), json.encode(entry))
+  tab.visit("/")
+  expect on_shelf(tab).0 == titles
+}
+
 test "an entry with the last turn that there is doesn't stop another from being saved" {
   tab = open_blank_tab()
   entry = Entry { maze: link.maze_code(chamber_copy(1)), title: "Last", turn: Size.max_items() }

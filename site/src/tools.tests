@@ -2,8 +2,8 @@ import test_tabs { BrowserTab, css, open_tab, wait }
 import ./draft { Draft }
 import ./draft_helpers { chamber_copy, hopeless_walls, odd_title, post_of, room, walled }
 import ./page_helpers {
-  Silence, all_saved, click_on, drawn_walls, keys, open_workshop, plan_gate, prompt, shown_title,
-  toggle_walls, verdict,
+  Silence, all_saved, click_on, drawn_walls, gate_choices, keys, open_workshop, plan_gate, prompt,
+  shown_title, toggle_walls, verdict,
 }
 import ./speaker { Speaker }
 
@@ -46,8 +46,7 @@ test "a gate's color, the bell and the entrance are each one change" {
   tab = open_workshop(chamber_copy(2))
   tab.click("Gates")
   click_on(tab, post_of("D4"))
-  expect ["Color", "Shuts first", "Motion"].map(it => tab.value(it))
-    == ["gold", "west", "swings_counterclockwise"]
+  expect gate_choices(tab) == ["gold", "west", "swings_counterclockwise"]
   tab.type("Color", "jade")
   tab.click("Change gate")
   expect verdict(tab) == "One way through, in 12 steps."
@@ -80,6 +79,21 @@ test "removing a gate that's too hard to judge brings the right verdict, which s
   expect verdict(tab) == "More than one way through, in 6 steps."
   wait(5s)
   expect verdict(tab) == "More than one way through, in 6 steps." and tab.count(css(".gate")) == 0
+}
+
+test "an empty post starts with the last gate's choices, until another tool is picked up" {
+  tab = open_tab("/?workshop")
+  plan_gate(tab, "A1", "jade", "right, between B1 and B2", "wheels")
+  tab.click("Hang gate")
+  click_on(tab, post_of("D4"))
+  expect gate_choices(tab) == ["jade", "east", "wheels"]
+  expect tab.texts(css("option[value=east]")) == ["right, between E4 and E5"]
+
+  tab.click("Walls")
+  tab.click("Gates")
+  click_on(tab, post_of("D4"))
+  expect gate_choices(tab) == ["gold", "north", "swings_clockwise"]
+  expect tab.texts(css("option[value=north]")) == ["up, between D4 and E4"]
 }
 
 test "a post that a smaller draft hasn't got can't be given a gate" {
