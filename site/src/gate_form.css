@@ -16,15 +16,8 @@ select { grid-column: 2; width: 100%; min-width: 0 }
 .choices { display: flex; flex-wrap: wrap; gap: .5rem; margin: .2rem 0 0 }
 .choices > * { flex: auto; padding-inline: .5rem }
 
-/* Beside the board in a narrow window, the longest choice needs most of the row. */
-@media (min-width: 500px) and (orientation: landscape) and (max-width: 42rem) {
-  form { gap: .25rem; padding: .4rem }
-  label { grid-template-columns: 2.4rem minmax(0, 1fr); gap: .25rem; font-size: .75rem; line-height: 1.1 }
-  select { padding-left: .3rem; font-size: .75rem }
-}
-
-/* With a large font on a phone, a list needs the whole row. */
+/* With a large font on a phone, a list needs the whole row. With `form`, this outranks layouts.css. */
 @container (max-width: 12rem) {
-  label { grid-template-columns: minmax(0, 1fr) }
+  form label { grid-template-columns: minmax(0, 1fr) }
   select { grid-column: 1 }
 }

@@ -13,9 +13,3 @@ figure { display: grid; align-content: start; gap: .6rem; margin: 0 }
   .pictures { grid-template-columns: 1fr }
   figure { grid-template-columns: 1fr 1fr; align-items: center; gap: 1rem }
 }
-
-/* A phone with a large font. */
-@media (width < 20rem) {
-  .help { width: calc(100vw - 1rem); padding-inline: .5rem }
-  figure { grid-template-columns: 1fr }
-}

@@ -9,18 +9,3 @@
 /* These two share a row of their own. */
 .tools > .copy { width: 38% }
 .tools > .primary { width: 56% }
-
-@media (max-width: 42rem), (max-width: 56rem) and (orientation: portrait) {
-  .story { margin: -.75rem 0; font-size: 1rem }
-  .tools { gap: .35rem }
-  .tools > * { gap: .25rem; padding-inline: .25rem; font-size: .8125rem }
-}
-
-/* A phone held sideways, as in style.css. */
-@media (min-width: 500px) and (orientation: landscape) and
-  ((max-width: 42rem) or (height < 25rem) or ((max-width: 960px) and (max-height: 450px))) {
-  .story { min-height: 3.75em; margin: 0; font-size: .9375rem; line-height: 1.25 }
-  .tools { gap: .25rem }
-  .tools > * { height: 2.3rem; gap: .25rem; padding-inline: .25rem; font-size: .75rem }
-  .tools > button { flex-direction: column; gap: 0; padding-block: 0 }
-}

@@ -32,29 +32,6 @@ nav .medal { flex: 0 1 auto; min-width: 0; height: auto; aspect-ratio: 1 }
 .shelf bdi { flex: 1 6rem; min-width: 0; white-space: pre-wrap; overflow-wrap: anywhere }
 .shelf small { flex: none; margin-left: auto; color: var(--faint) }
 
-@media (max-width: 56rem) {
-  nav { order: 1; width: 100% }
-}
-
-@media (max-width: 42rem), (max-width: 56rem) and (orientation: portrait) {
-  nav { justify-content: space-between; gap: 2px; padding: .2rem 0 .6rem }
-  nav .medal { font-size: .75rem }
-  .medal[aria-current] { box-shadow: 0 0 0 2px var(--cord) }
-}
-
-/* A phone with a large font. */
-@media (width < 20rem) {
-  nav { flex-wrap: wrap; justify-content: start }
-}
-
-/* A phone held sideways, as in style.css. */
-@media (min-width: 500px) and (orientation: landscape) and
-  ((max-width: 42rem) or (height < 25rem) or ((max-width: 960px) and (max-height: 450px))) {
-  nav { order: 1; flex-wrap: wrap; justify-content: start; width: 100%; gap: .25rem; padding: .2rem 0 .75rem }
-  nav .medal { flex: none; width: 1.8rem; height: 1.8rem; font-size: .75rem }
-  .medal[aria-current] { box-shadow: 0 0 0 2px var(--cord) }
-}
-
 /* A theme has too few colors, so a medal is a thick ring, and a gold one a full disc. */
 @media (forced-colors: active) {
   .medal, .medal:is(:hover, [aria-current], .solved) {
@@ -65,7 +42,8 @@ nav .medal { flex: 0 1 auto; min-width: 0; height: auto; aspect-ratio: 1 }
     color: LinkText;
   }
 
-  .medal[aria-current] { box-shadow: 0 0 0 2px Canvas, 0 0 0 4px Highlight }
+  /* With `nav`, this outranks the ring in layouts.css. */
+  nav .medal[aria-current] { box-shadow: 0 0 0 2px Canvas, 0 0 0 4px Highlight }
   .medal.solved { place-content: center; border: 4px solid }
   .medal.unaided { border-color: LinkText; background: LinkText; color: Canvas }
 }

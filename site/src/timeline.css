@@ -92,30 +92,6 @@
 
 .now { height: 110%; border-left: 1px solid #f3e6cb66 }
 
-@media (max-width: 42rem), (max-width: 56rem) and (orientation: portrait) {
-  .gauges { justify-content: space-between; gap: 1rem }
-  .gauges div { display: flex; align-items: baseline; gap: .5rem }
-  .gauges b { font-size: 1.4rem }
-}
-
-/* A phone with a large font. */
-@media (width < 20rem) {
-  .gauges div { display: block }
-}
-
-/* A phone held sideways, as in style.css. */
-@media (min-width: 500px) and (orientation: landscape) and
-  ((max-width: 42rem) or (height < 25rem) or ((max-width: 960px) and (max-height: 450px))) {
-  .gauges { justify-content: start; gap: 2rem }
-  .gauges div { display: block }
-  .gauges b { font-size: 1.4rem }
-  .timeline { grid-template-columns: 3.9rem 1fr; gap: 0 .6rem; padding: 1rem 1rem .35rem .5rem }
-  .lane { height: 1.35rem }
-
-  .track .chime, .lane .mark { max-width: min(8.5%, var(--bell-gap) * .96) }
-  .lane .mark :global(svg) { width: 70%; height: 70% }
-}
-
 /* A theme takes away any background but its own, and leaves an icon's colors alone. */
 @media (forced-colors: active) {
   .laid, .jam { background: CanvasText }
