@@ -42,11 +42,19 @@ main[inert] { opacity: .15; filter: blur(6px) }
 /* The panel can be any length, so the board stays in view while the panel scrolls beside it. */
 .table { position: sticky; inset-block: 1.25rem; border-radius: 2%; box-shadow: 0 1.5rem 4rem #000a }
 
+/* The board that lies on the table, in the game or in the workshop. */
+.table [role=application] { cursor: pointer; user-select: none; -webkit-tap-highlight-color: transparent }
+.table [role=application]:focus { outline: none }
+.table [role=application]:focus-visible { outline: 2px solid #f3e6cb55; outline-offset: 4px; border-radius: 2% }
+
 aside { display: grid; gap: 1.1rem }
 aside h2 { font-size: 2.1rem; font-weight: 500; line-height: 1.1 }
 /* A player's title keeps its spaces, and may be one long word. */
 aside h2 { margin: 0; white-space: pre-wrap; overflow-wrap: anywhere }
 aside .lesson { margin: .6rem 0 0; color: var(--faint); font-size: 1rem; line-height: 1.5 }
+
+.buttons { display: flex; flex-wrap: wrap; gap: .5rem }
+.buttons > * { flex: auto; min-width: 0; height: 2.6rem; padding-inline: .6rem }
 
 main.refusal { grid-template-columns: minmax(0, 30rem); gap: 1rem; align-content: center; justify-items: center; text-align: center }
 .refusal h2 { margin: 0; font-size: 1.7rem; font-weight: 500 }

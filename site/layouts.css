@@ -35,13 +35,12 @@
   aside .gauges b { font-size: 1.4rem }
   aside .timeline { order: 1 }
   aside .story { margin: -.75rem 0; font-size: 1rem }
-  aside .tools { gap: .35rem }
-  aside .tools > * { gap: .25rem; padding-inline: .25rem; font-size: .8125rem }
-
   aside .verdict { min-height: 2.5em; margin-top: .1rem; font-size: .9375rem; line-height: 1.25 }
   aside .prompt { font-size: .8125rem }
-  aside .buttons { gap: .25rem }
-  aside .buttons > * { gap: .25rem; padding-inline: .25rem; font-size: .8125rem }
+
+  .buttons { gap: .25rem }
+  .buttons > * { gap: .25rem; padding-inline: .25rem; font-size: .8125rem }
+  .tools { gap: .35rem }
 }
 
 /* LARGE FONT. The window has room for so few words that parts which were side by side are stacked. */
@@ -87,15 +86,13 @@
   aside .track .chime, aside .lane .mark { max-width: min(8.5%, var(--bell-gap) * .96) }
   aside .lane .mark svg { width: 70%; height: 70% }
   aside .story { min-height: 3.75em; margin: 0; font-size: .9375rem; line-height: 1.25 }
-  aside .tools { gap: .25rem }
-  aside .tools > * { height: 2.3rem; gap: .25rem; padding-inline: .25rem; font-size: .75rem }
-  aside .tools > button { flex-direction: column; gap: 0; padding-block: 0 }
-
   aside .verdict { min-height: 3.75em; margin-top: .1rem; font-size: .9375rem; line-height: 1.25 }
   aside .prompt { font-size: .8125rem }
-  aside .buttons { gap: .25rem }
-  aside .buttons > * { flex-direction: column; height: 2.3rem; gap: 0; padding: 0 .25rem; font-size: .75rem }
   aside .fields { grid-template-columns: minmax(0, 1fr) }
+
+  .buttons { gap: .25rem }
+  .buttons > * { height: 2.3rem; gap: .25rem; padding-inline: .25rem; font-size: .75rem }
+  .buttons > button { flex-direction: column; gap: 0; padding-block: 0 }
 
   /* Where the window is narrow too, the gate form's longest choice needs most of the row. */
   @media (max-width: 42rem) {

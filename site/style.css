@@ -7,6 +7,7 @@
 :root {
   --font-heading: "Iowan Old Style", "Palatino Linotype", Palatino, Georgia, serif;
   --night: #17110f;
+  --ink: #2b1a16;
   --parchment: #f3e6cb;
   --faint: #b9a68b;
   --line: #3d2f28;

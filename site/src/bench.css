@@ -1,16 +1,4 @@
-#bench {
-  display: block;
-  width: 100%;
-  stroke-linecap: round;
-  stroke-linejoin: round;
-  cursor: pointer;
-  touch-action: manipulation;
-  user-select: none;
-  -webkit-tap-highlight-color: transparent;
-}
-
-#bench:focus { outline: none }
-#bench:focus-visible { outline: 2px solid #f3e6cb55; outline-offset: 4px; border-radius: 2% }
+#bench { display: block; width: 100%; stroke-linecap: round; stroke-linejoin: round; touch-action: manipulation }
 
 /* Nothing swings or rolls here. */
 #bench :global(.leaf), #bench :global(.ball) { transition: none; cursor: inherit }

@@ -13,7 +13,7 @@
 .yarn { transition: rotate .25s, scale .25s }
 .yarn circle { fill: var(--cord); stroke: #7d1413; stroke-width: .05 }
 .yarn path { fill: none; stroke: #ff9d88; stroke-width: .045 }
-.count { fill: none; stroke: #2b1a16; stroke-width: .1; opacity: .15; transition: opacity .15s }
+.count { fill: none; stroke: var(--ink); stroke-width: .1; opacity: .15; transition: opacity .15s }
 .count.lit { opacity: 1 }
 
 @keyframes gleam { from { stroke-dashoffset: -1 } }

@@ -9,19 +9,19 @@
 .sweep.jammed .next { opacity: .4 }
 
 .leaf { transition: rotate .42s cubic-bezier(.3, 1.35, .5, 1) }
-.timber rect { fill: var(--paint); stroke: #2b1a16; stroke-width: .06 }
+.timber rect { fill: var(--paint); stroke: var(--ink); stroke-width: .06 }
 .timber path { stroke: #fff; stroke-width: .07; opacity: .55; stroke-dasharray: .16 .16 }
-.hinge { fill: var(--paint); stroke: #2b1a16; stroke-width: .07; transition: fill .2s }
-.sign { fill: #2b1a16 }
-.jammed .hinge { fill: #2b1a16; stroke: var(--paint) }
+.hinge { fill: var(--paint); stroke: var(--ink); stroke-width: .07; transition: fill .2s }
+.sign { fill: var(--ink) }
+.jammed .hinge { fill: var(--ink); stroke: var(--paint) }
 .lock { fill: var(--bright) }
 .shackle { fill: none; stroke: var(--bright); stroke-width: .055 }
 .straining .timber { animation: strain .45s }
 
 .link { fill: none; stroke: var(--paint); stroke-width: .06; opacity: .6; stroke-dasharray: 1; animation: reach 1.6s ease-out }
 .knot { animation: pop .35s cubic-bezier(.3, 1.8, .5, 1) }
-.knot circle { fill: var(--paint); stroke: #2b1a16; stroke-width: .05 }
-.knot path { fill: #2b1a16 }
+.knot circle { fill: var(--paint); stroke: var(--ink); stroke-width: .05 }
+.knot path { fill: var(--ink) }
 
 @keyframes strain { 15%, 55% { rotate: 6deg } 35%, 75% { rotate: -4deg } }
 @keyframes reach {

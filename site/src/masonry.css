@@ -1,15 +1,15 @@
 .paints { position: absolute; width: 0; height: 0 }
 
 .frame { fill: #b4552d }
-.meander { fill: none; stroke: #2b1a16; stroke-width: .07; stroke-linecap: square; stroke-linejoin: miter }
+.meander { fill: none; stroke: var(--ink); stroke-width: .07; stroke-linecap: square; stroke-linejoin: miter }
 .tile { fill: #8a5a2b; opacity: .07 }
 .porch { fill: #dfc497 }
 
 .wall-shadow { stroke: #4a2a12; stroke-width: .38; opacity: .22 }
-.wall { stroke: #2b1a16; stroke-width: .34 }
+.wall { stroke: var(--ink); stroke-width: .34 }
 .wall-top { stroke: #54362b; stroke-width: .12 }
 
-.disc { fill: #2b1a16 }
+.disc { fill: var(--ink) }
 .rays { fill: #b4552d; transition: scale .8s cubic-bezier(.3, 1.6, .5, 1), fill .8s }
 .glow { scale: 0; transition: scale .9s ease-out }
 .won .glow { scale: 1 }

@@ -3,8 +3,7 @@
 
 .story.won { color: var(--bell) }
 
-.tools { display: flex; flex-wrap: wrap; gap: .5rem }
-.tools > * { flex: auto; min-width: fit-content; height: 2.6rem; padding-inline: .6rem }
+.tools > * { min-width: fit-content }
 
 /* These two share a row of their own. */
 .tools > .copy { width: 38% }

@@ -7,7 +7,7 @@ import ./workshop
 
 pub view Controls() {
   <p class="story" class.won={game.seen.has_arrived()} role="status">{game.status}</p>
-  <div class="tools">
+  <div class="buttons tools">
     <button disabled={not game.can_undo} on.click={game.undo()}>
       <Icon name={icons.undo_2}/>"Undo"
     </button>

@@ -8,9 +8,6 @@
 .verdict.good { color: var(--bell) }
 .prompt.refused { color: #ff9d88 }
 
-.buttons { display: flex; flex-wrap: wrap; gap: .5rem }
-.buttons > * { flex: auto; min-width: 0; height: 2.6rem; padding-inline: .6rem }
-
 @media (forced-colors: none) {
   .buttons [aria-pressed=true] { background: var(--parchment); color: var(--night) }
 }
