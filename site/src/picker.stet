@@ -4,21 +4,20 @@ import ./chambers { chambers }
 import ./game
 import ./levels
 import ./link
-import ./progress { Visit }
+import ./progress
 import ./shelf
+import ./visit { Medal }
 
 pub view Picker() {
   <nav aria-label="Mazes">
     for i, chamber in chambers key i {
       number = i + 1
-      visit = progress.visit(:numbered(number))
+      medal = progress.visit(:numbered(number)).medal()
       <a
         href="?maze={number}"
-        class="medal"
-        class.solved={visit.is_solved}
-        class.unaided={visit.is_solved and not visit.had_hint}
-        data-tip="{chamber.title}{standing(visit)}"
-        aria-label="{number}. {chamber.title}{standing(visit)}"
+        class={classes(medal)}
+        data-tip="{chamber.title}{standing(medal)}"
+        aria-label="{number}. {chamber.title}{standing(medal)}"
         aria-current={if game.number == number { "page" }}
       >
         {number}
@@ -46,13 +45,9 @@ pub view Shelf() {
       for item in @items {
         (title, size) = (item.draft.shown_title(), item.draft.maze.size)
         <li>
-          <a href={link.address(item.draft)} aria-label="{title}{standing(item.visit)}">
-            <span
-              class="medal"
-              class.solved={item.visit.is_solved}
-              class.unaided={item.visit.is_solved and not item.visit.had_hint}
-            >
-              if item.visit.is_solved { <Icon name={icons.check}/> }
+          <a href={link.address(item.draft)} aria-label="{title}{standing(item.medal)}">
+            <span class={classes(item.medal)}>
+              if item.medal != :unsolved { <Icon name={icons.check}/> }
             </span>
             <bdi>{title}</bdi>
             <small>"{size} × {size}"</small>
@@ -63,7 +58,14 @@ pub view Shelf() {
   </section>
 }
 
-fn standing(visit: Visit) -> Str {
-  if not visit.is_solved { return "" }
-  if visit.had_hint { ", solved with hints" } else { ", solved" }
+table classes(medal: Medal) -> Literal {
+  :unsolved => "medal"
+  :hinted   => "medal solved"
+  :gold     => "medal solved unaided"
+}
+
+table standing(medal: Medal) -> Str {
+  :unsolved => ""
+  :hinted   => ", solved with hints"
+  :gold     => ", solved"
 }

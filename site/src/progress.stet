@@ -2,10 +2,10 @@
 import json { Json }
 import storage
 import ./draft { Draft }
-import ./grid { Heading }
 import ./levels { Number }
 import ./link
 import ./shelf
+import ./visit { Visit }
 import ./walk { Walk }
 
 // Where a maze came from, which decides whose cord and medal it has.
@@ -17,10 +17,6 @@ pub fn Source.key(self) -> Text {
     :made(draft) => link.maze_code(draft)
   }
 }
-
-// Only the route is kept. It's walked again when it's loaded, so no save can break a rule.
-pub data Visit { route: List<Heading> = [], is_solved: Bool = false, had_hint: Bool = false }
-Visit is Json
 
 data Progress { visits: Map<Text, Visit> = Map() }
 Progress is Json

@@ -5,7 +5,7 @@ import storage
 import widgets/toasts
 import ./draft { Draft, Title }
 import ./link
-import ./progress { Visit }
+import ./visit { Medal, Visit }
 
 // `maze` is a `link.maze_code`, which all the titles of a maze share. A maze that was opened later
 // has a higher `turn`, and those that were opened at once may have the same.
@@ -64,14 +64,14 @@ pub fn read_again() {
 live in_order = first_of_each(@unsaved.values() + @stored.values() + @earlier.value.entries)
   .sorted_by(it => -it.turn)
 
-pub data Shelved { key maze: Text, draft: Draft, visit: Visit }
+pub data Shelved { key maze: Text, draft: Draft, medal: Medal }
 
 // An entry whose maze is damaged is left out.
 pub fn listed() -> List<Shelved> {
   @in_order.filter_map(entry => {
     var draft = try link.read(entry.maze)
     draft.title = entry.title
-    Shelved { maze: entry.maze, draft, visit: entry.visit }
+    Shelved { maze: entry.maze, draft, medal: entry.visit.medal() }
   })
 }
 
