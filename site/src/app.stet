@@ -17,6 +17,7 @@ import ./progress
 import ./speaker { Speaker, WebSpeaker }
 import ./timeline { Gauges, Timeline }
 import ./tools
+import ./workshop
 import ./workshop_screen { Workshop }
 
 with Speaker = WebSpeaker {}, Copier = WebCopier {}
@@ -25,6 +26,15 @@ claim never uses Speaker.play except [cues.play]
 
 // Code that used a worker directly could wait for ever for its script.
 claim never uses worker.Workers except [background.run]
+
+// A tab that the browser has frozen doesn't hear of what other tabs save.
+task catch_up {
+  loop {
+    await Window.wait_for(["visibilitychange"])
+    progress.read_again()
+    workshop.read_again()
+  }
+}
 
 view Page() {
   var shows_help = false

@@ -39,13 +39,9 @@ fn salvage(text: Str) -> Progress? {
   progress
 }
 
-// A tab that the browser has frozen doesn't hear of what other tabs save.
-task catch_up {
-  loop {
-    await Window.wait_for(["visibilitychange"])
-    @saved.read_again()
-    shelf.read_again()
-  }
+pub fn read_again() {
+  @saved.read_again()
+  shelf.read_again()
 }
 
 pub fn visit(source: Source) -> Visit {

@@ -280,6 +280,17 @@ test "a tab that hasn't heard of a win doesn't spoil its gold" {
   expect on_shelf(tab) == (["Two"], ["Two"], ["Two"])
 }
 
+test "a tab that slept through another's work catches up on the draft and the shelf" {
+  (tab, other) = (open_tab("/?workshop"), open_tab("/?workshop", browser: "apart"))
+  other.type("Title", "Mine")
+  open_titled(other, chamber_copy(2), "Two")
+  tab.hide()
+  for (key, text) in all_saved(other) { tab.store(:local, key, text, is_heard: false) }
+  expect tab.count(css(".shelf bdi")) == 0 and shown_title(tab) == "Untitled maze"
+  tab.show()
+  expect tab.texts(css(".shelf bdi")) == ["Two"] and shown_title(tab) == "Mine"
+}
+
 test "a step that couldn't be saved doesn't cost the medal that another tab then wins" {
   tab = open_link(titled(chamber_copy(2), "Two"))
   tab.set_storage_full(true)

@@ -24,13 +24,7 @@ var is_typing = false
 // Why the last change was refused, until the next one.
 pub var notice: Text? = none
 
-// A tab that the browser has frozen doesn't hear of what other tabs save.
-task catch_up {
-  loop {
-    await Window.wait_for(["visibilitychange"])
-    @saved.read_again()
-  }
-}
+pub fn read_again() { @saved.read_again() }
 
 // A verdict is kept with its maze, so it can't be taken for another's.
 var judged: (Maze, Verdict)? = none
