@@ -1,67 +1,34 @@
 // What the browser remembers of each made maze that has been opened. It's saved apart from the
 // chambers and the numbered mazes, so that nothing here can cost them a cord or a medal.
-import json { Json }
 import storage
 import widgets/toasts
-import ./draft { Draft, Title }
+import ./draft { Draft }
 import ./link
+import ./old_shelf
+import ./shelf_entry { Entry }
 import ./visit { Medal, Visit }
 
-// `maze` is a `link.maze_code`, which all the titles of a maze share. A maze that was opened later
-// has a higher `turn`, and those that were opened at once may have the same.
-data Entry { maze: Text, title: Title, visit: Visit = Visit {}, turn: Size = 0 }
-Entry is Json
-
-// A browser has no lock on its storage, so tabs that write one key at once lose each other's
-// changes. Each entry has a key of its own, which is this and then its maze.
-const key_prefix = "cord-and-gates.shelf/"
-
-var stored = read_entries()
-live other_tabs = storage.watch(key_prefix, on.outside_change: read_again())
+var stored = shelf_entry.read_all()
+live other_tabs = storage.watch(shelf_entry.key_prefix, on.outside_change: read_again())
 
 // The entries that the browser has refused to store.
 var unsaved = Map<Text, Entry>()
 
-// Earlier versions kept the whole shelf under one key, last opened first. That's only read now, for
-// the mazes that have no key of their own.
-data Shelf { entries: List<Entry> = [] }
-Shelf is Json
-
-live earlier = storage.slot("cord-and-gates.shelf", Shelf {}, from_text: read_shelf)
-
-// Each entry has its own line, so even damage that breaks its JSON spoils no other.
-fn read_shelf(text: Str) -> Shelf? {
-  Shelf { entries: first_of_each(text.lines().filter_map(line => json.try_decode<Entry>(line))) }
-}
-
-fn first_of_each(entries: [Entry]) -> List<Entry> {
-  var firsts = Map<Text, Entry>()
-  for entry in entries {
-    if not firsts.has(entry.maze) { firsts[entry.maze] = entry }
-  }
-
-  firsts.values()
-}
-
-fn read_entries() -> Map<Text, Entry> {
-  entries = Storage.keys(:local).filter_map(key => read_entry(try key.strip_prefix(key_prefix)))
-  Map.of(entries, it => (it.maze, it))
-}
-
-fn read_entry(maze: Str) -> Entry? {
-  entry = try json.try_decode<Entry>(try Storage.get(:local, key_prefix + maze))
-  if entry.maze == maze { entry } else { none }
-}
-
 // What another tab has saved takes the place of what this one couldn't.
 pub fn read_again() {
-  @earlier.read_again()
-  before = replace(edit @stored, read_entries())
+  old_shelf.read_again()
+  before = replace(edit @stored, shelf_entry.read_all())
   @unsaved.retain((maze, _) => @stored.get(maze) == before.get(maze))
 }
 
+// A maze may have an entry in all three places, and this is the one that counts.
+fn find(maze: Str) -> Entry? {
+  @unsaved.get(maze) else @stored.get(maze) else old_shelf.entries.get(maze)
+}
+
 // The last one opened comes first.
-live in_order = first_of_each(@unsaved.values() + @stored.values() + @earlier.value.entries)
+live in_order = Set.of(@unsaved.keys() + @stored.keys() + old_shelf.entries.keys())
+  .filter_map(maze => find(maze))
   .sorted_by(it => -it.turn)
 
 pub data Shelved { key maze: Text, draft: Draft, medal: Medal }
@@ -85,7 +52,7 @@ pub fn put_first(draft: Draft) {
 pub fn change_visit(draft: Draft, change: pure fn(edit Visit)) {
   // Another tab may only just have saved this maze.
   maze = link.maze_code(draft)
-  if read_entry(maze) != @stored.get(maze) { read_again() }
+  if shelf_entry.read(maze) != @stored.get(maze) { read_again() }
 
   var entry = entry_of(draft)
   change(edit entry.visit)
@@ -95,10 +62,7 @@ pub fn change_visit(draft: Draft, change: pure fn(edit Visit)) {
 // It's a new one if the maze has none.
 fn entry_of(draft: Draft) -> Entry {
   maze = link.maze_code(draft)
-  @unsaved.get(maze)
-    else @stored.get(maze)
-    else @earlier.value.entries.first_where(it => it.maze == maze)
-    else Entry { maze, title: draft.title, turn: next_turn() }
+  find(maze) else Entry { maze, title: draft.title, turn: next_turn() }
 }
 
 // A damaged entry may have the last turn that there is, and mustn't stop others from being saved.
@@ -114,7 +78,7 @@ fn save(entry: Entry) {
 
 fn store_unsaved() {
   for entry in @unsaved.values() {
-    if not Storage.set(:local, key_prefix + entry.maze, json.encode(entry)) { continue }
+    if not shelf_entry.store(entry) { continue }
     @stored[entry.maze] = entry
     _ = @unsaved.swap_remove(entry.maze)
   }

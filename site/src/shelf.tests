@@ -1,10 +1,13 @@
+import json
 import random
 import test_tabs { BrowserTab, css, open_blank_tab, open_tab, wait }
+import ./draft { Title }
 import ./draft_helpers { chamber_copy, changed, odd_answer, odd_code, odd_title, titled, walled }
 import ./helpers { answers }
 import ./page_helpers {
   Silence, all_saved, follow, keys, open_link, shown_title, verdict, wait_for_maze,
 }
+import ./shelf_entry { key_prefix }
 import ./speaker { Speaker }
 
 with test_tabs, Speaker = Silence {}
@@ -144,23 +147,6 @@ test "damage to one entry costs no other, nor the draft or a chamber" {
   expect on_shelf(tab) == (["Mended", "Begun", "Won"], ["Won"], ["Won"])
 }
 
-test "whichever one character of an earlier version's shelf is damaged, at most one entry is lost" {
-  entries = ["A1-A2", "A1-B1", "B1-B2"].map(wall => Entry {
-    maze: link.maze_code(walled(5, wall)),
-    title: "a \"b\"\n",
-    visit: Visit { route: [:north], had_hint: true },
-  })
-
-  text = entries.map(it => json.encode(it)).join("\n\n")
-  expect read_shelf(text + "\n" + text)?.entries == entries
-  for at in 0..text.size {
-    for stray in ["", "x", "\"", "\n", "\{"] {
-      kept = read_shelf(text[..at] + stray + text[at + 1..])?.entries else []
-      expect entries.count(it => kept.has(it)) >= 2
-    }
-  }
-}
-
 // As it was saved when the whole shelf had one key.
 const earlier_shelf = [
   `{"maze":"AQUCBAAkEpoNIAAAAAAAAQAAAAAAAAAAAB3rX-Ug","title":"Gold","visit":{"route":["east","east","north","west","north","north","west","south"],"is_solved":true,"had_hint":false}}`,
@@ -189,6 +175,13 @@ test "an earlier version's shelf keeps its titles, order, medals and cords" {
   wait_for_maze(tab)
   expect tab.texts(css("#step")) == ["Step 0"]
   expect on_shelf(tab) == (["Again", "New", "Begun", "Gold"], ["Again", "Gold"], ["Gold"])
+}
+
+test "a tab that still runs an earlier version can change the order of its shelf" {
+  tab = open_with_shelf(earlier_shelf)
+  expect on_shelf(tab).0 == ["Gold", "Hinted", "Begun"]
+  tab.store(:local, "cord-and-gates.shelf", earlier_shelf.lines().reversed().join("\n"))
+  expect tab.texts(css(".shelf bdi")) == ["Begun", "Hinted", "Gold"]
 }
 
 test "damage to one entry of an earlier version's shelf costs no other" {
