@@ -237,7 +237,7 @@ It's all in site/src. The scripts in site/test drive the built site, for what a 
 | Views | app, board, masonry, gates, cord, timeline, panel, picker, help |
 | The workshop's views | workshop_screen, bench, gate_form |
 
-A change to the builder, its recipes, the solver or `jams.held_gates` can change the numbered mazes,
+A change to the builder, its recipes, the solver or `jams.first_wedge` can change the numbered mazes,
 and so break links to them and the cords that were saved in them. Links to made mazes depend on the
 form in link.stet, and on the judge never taking more steps for a maze of one way than it does now.
 

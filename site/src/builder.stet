@@ -20,7 +20,7 @@ pub data Recipe {
 }
 
 // Even one more or one fewer would change some of the numbered mazes.
-const changes_per_draft = 400
+const changes_per_attempt = 400
 
 // No gate swings into a wall, however many times it moves.
 spec fn has_free_gates(maze: Maze) -> Bool {
@@ -34,32 +34,32 @@ pub fn attempt(recipe: Recipe, seed: Int) -> Maze? {
   claim if result is some(maze) { has_free_gates(maze) }
 
   var rng = random.new(seed)
-  var best = draft(recipe, edit rng)
-  var verdict = judge(best, recipe)
-  for _ in 0..changes_per_draft {
+  var best = random_maze(recipe, edit rng)
+  var best_score = score(best, recipe)
+  for _ in 0..changes_per_attempt {
     changed = change(best, edit rng)
-    next = judge(changed, recipe)
-    if next.faults > verdict.faults { continue }
+    next = score(changed, recipe)
+    if next.faults > best_score.faults { continue }
     best = changed
-    verdict = next
-    if verdict.faults == 0 { return Maze { ..best, cord_length: verdict.length } }
+    best_score = next
+    if best_score.faults == 0 { return Maze { ..best, cord_length: best_score.length } }
   }
 
   none
 }
 
-data Verdict { faults: Int, length: Size = 0 }
+data Score { faults: Int, length: Size = 0 }
 
 // The weights only steer the search. A maze is accepted when it has no fault at all.
-fn judge(maze: Maze, recipe: Recipe) -> Verdict {
+fn score(maze: Maze, recipe: Recipe) -> Score {
   distances = solver.distances(maze)
-  if distances.size < maze.size * maze.size { return Verdict { faults: 2000 } }
+  if distances.size < maze.size * maze.size { return Score { faults: 2000 } }
   routes = solver.shortest_routes(maze)
-  route = routes.first() else return Verdict { faults: 1000 }
+  route = routes.first() else return Score { faults: 1000 }
 
   walk = Walk.along(maze, route)
   far_holds =
-    jams.held_gates(walk).count(it => it.gate.post.distance(it.wedge.post) >= maze.size - 1)
+    estimated_holds(walk).count(it => it.gate.post.distance(it.wedge.post) >= maze.size - 1)
   detour = route.size - (distances.get(maze.entrance) else 0)
   idle_gates =
     maze.gates.count(gate => not Heading.all.any(it => walk.cord.has(gate.post.beside(it))))
@@ -69,7 +69,25 @@ fn judge(maze: Maze, recipe: Recipe) -> Verdict {
     + max(recipe.length / 3 - detour, 0)
     + 2 * max(idle_gates - maze.gates.size / 4, 0)
     + max(open_squares(maze) - maze.size / 3, 0)
-  Verdict { faults, length: route.size }
+  Score { faults, length: route.size }
+}
+
+// The walk seems to have passed `gate` at this step only because `wedge` had jammed their color.
+pub data EstimatedHold { gate: Gate, wedge: Gate, step: Int }
+
+// This is inexact: it takes no account of a wheel that would have stuck by itself, and lists a gate
+// each time it's passed. It must never change, since the numbered mazes would. For the true count,
+// use `jams.held_from_afar`.
+pub fn estimated_holds(walk: Walk) -> List<EstimatedHold> {
+  var holds = List<EstimatedHold>()
+  for i, doorway in walk.cord {
+    bells = i / walk.maze.steps_per_bell
+    gate = walk.maze.gates.first_where(gate => gate.doorway(bells) == doorway) else continue
+    wedge = jams.first_wedge(walk, gate.color) else continue
+    if wedge != gate { holds.push(EstimatedHold { gate, wedge, step: i + 1 }) }
+  }
+
+  holds
 }
 
 // Counts the posts that have neither a wall nor a gate, which make a maze look like a field.
@@ -85,7 +103,7 @@ fn posts(size: Int) -> List<Spot> {
   List.filled_by(side * side, i => Spot { x: 2 + 2 * (i % side), y: 2 + 2 * (i / side) })
 }
 
-fn draft(recipe: Recipe, edit rng: Rng) -> Maze {
+fn random_maze(recipe: Recipe, edit rng: Rng) -> Maze {
   claim has_free_gates(result)
 
   entrance = Spot { x: recipe.size, y: 2 * recipe.size - 1 }

@@ -1,5 +1,5 @@
+import ./builder
 import ./helpers { answers, expect_a_puzzle_of_links, route }
-import ./jams
 import ./solver
 import ./walk { Walk }
 
@@ -13,7 +13,7 @@ test "each chamber has just one way through, which takes all of the cord" {
 
 test "each chamber after the first needs a gate to be held open by a linked one" {
   for i in 1..chambers.size {
-    expect not jams.held_gates(Walk.along(chambers[i].maze, route(answers[i]))).is_empty()
+    expect not builder.estimated_holds(Walk.along(chambers[i].maze, route(answers[i]))).is_empty()
     expect_a_puzzle_of_links(chambers[i].maze)
   }
 }

@@ -7,7 +7,7 @@ import ./mirror { are_mirror_images, face_each_other, gates_face_after, gates_fa
 // A draft's cord is this long, so no longer way counts.
 pub const longest_way = 40
 
-// In Unicode code points, which keeps the longest link within its 500 characters.
+// This counts Unicode code points, so a title has at most 160 bytes, and a link stays short.
 pub const longest_title = 40
 
 pub const sides: List<Side> = [5, 7, 9]

@@ -75,7 +75,7 @@ view Wedge(walk: Walk, gate: Gate) {
 
   <g class="wedge {gate.color.name}">
     for i, other in walk.maze.gates if other.color == gate.color and other != gate key i {
-      <path class="link" d={shapes.link(gate.post, other.post)} pathLength="1"/>
+      <path class="link" d={shapes.bowed_line(gate.post, other.post)} pathLength="1"/>
     }
     <g transform="translate({doorway.x} {doorway.y})">
       <g class="knot">

@@ -60,7 +60,7 @@ pub fn expect_free_gates(maze: Maze) {
   expect Set.of(doorways).size == doorways.size
 }
 
-// The model judges this, since the builder goes by the solver and by `held_gates`. There's one way
+// The model judges this, since the builder goes by the solver and by an estimate. There's one way
 // through, it takes all of the cord, and a gate would shut it if the gates weren't linked.
 pub fn expect_a_puzzle_of_links(maze: Maze) {
   ways = Model(maze).ways_through()

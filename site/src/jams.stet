@@ -1,4 +1,4 @@
-// Tells what a walk has done to the gates, for the page to show and the builder to judge.
+// Tells what a walk has done to the gates, for the page to show and the builder to score.
 import ./bell { would_close_on }
 import ./maze { Color, Gate }
 import ./walk { Walk, a_jam_lasts }
@@ -50,23 +50,6 @@ pub fn first_wedge(walk: Walk, color: Color) -> Gate? {
   }
 
   none
-}
-
-// A gate that the walk passed while it would have been shut, had a linked gate not been jammed.
-pub data HeldGate { gate: Gate, wedge: Gate, step: Int }
-
-// This is the builder's estimate. It takes no account of a wheel that would have stuck by itself,
-// and lists a gate each time it's passed. Changing it would change the numbered mazes.
-pub fn held_gates(walk: Walk) -> List<HeldGate> {
-  var held = List<HeldGate>()
-  for i, doorway in walk.cord {
-    bells = i / walk.maze.steps_per_bell
-    gate = walk.maze.gates.first_where(gate => gate.doorway(bells) == doorway) else continue
-    wedge = first_wedge(walk, gate.color) else continue
-    if wedge != gate { held.push(HeldGate { gate, wedge, step: i + 1 }) }
-  }
-
-  held
 }
 
 // The gates that would have been shut when the walk passed them, if no gates were linked.

@@ -1,3 +1,4 @@
+import ./builder
 import ./chambers { chambers }
 import ./grid { Heading, Spot }
 import ./helpers { courtyard, route }
@@ -16,22 +17,13 @@ test "the first gate to be wedged stays the cause of the jam" {
   expect first_wedge(walk.up_to(2), :gold) is none
 }
 
-test "a gate is held only if the walk passes it when it would have been shut" {
-  // The far gold gate would have been open again between the second bell and the third.
-  expect held_gates(Walk.along(courtyard(), route("neennwwws"))).is_empty()
-
-  held = held_gates(Walk.along(courtyard(), route("neennwnwwss")))
-  expect held.map(it => (it.gate.post, it.wedge.post, it.step))
-    == [(Spot { x: 2, y: 4 }, Spot { x: 8, y: 8 }, 11)]
-}
-
 // Tries every walk from here on, and counts those that the builder would say hold a gate.
 fn count_holding_walks(walk: Walk) -> Int {
   needs_links = Model(walk.maze, links: :unlinked).after_all(walk.route()) is none
   expect held_from_afar(walk).is_empty() != needs_links
 
   var count = 0
-  if not held_gates(walk).is_empty() {
+  if not builder.estimated_holds(walk).is_empty() {
     expect needs_links
     count += 1
   }

@@ -69,7 +69,7 @@ test "the chambers, and the first and last of the numbered mazes, are all as the
   expect fingerprint(999_980, 999_999) == "4f70ba30a0e451e2"
 }
 
-// Maze 539 is finished by a draft's last change, and one more would finish a failed draft of 227.
-test "the mazes at the limit of a draft's changes are as they were" {
+// Maze 539 is finished by an attempt's last change, and one more would finish a failed one at 227.
+test "the mazes at the limit of an attempt's changes are as they were" {
   expect [fingerprint(227, 227), fingerprint(539, 539)] == ["4b445202f62c18de", "319e4decf6b238c3"]
 }

@@ -58,7 +58,7 @@ test "a maze's code ignores its title and the order of the work, and nothing els
 }
 
 // Only the maze's size and the title's bytes decide a link's length.
-test "the longest link is well within 500 characters" {
+test "the longest link has 342 characters" {
   expect "/{address(titled(Draft(9), "🧶".repeat(40)))}".size == 342
 }
 

@@ -78,10 +78,10 @@ pub fn ring_part(index: Int, parts: Int) -> Text {
 // seen to turn the short way.
 pub fn degrees(gate: Gate, moves: Int) -> Int { 90 * (Int(gate.start) + gate.quarters(moves)) }
 
-// A bowed line from one post to another, which shows that their gates are linked.
-pub fn link(from: Spot, to: Spot) -> Text {
+// A line from one post to another, which shows that their gates are linked.
+pub fn bowed_line(from: Spot, to: Spot) -> Text {
   (dx, dy) = (F64(to.x - from.x), F64(to.y - from.y))
   "M{from.x} {from.y}q{dx / 2.0 + dy / 5.0} {dy / 2.0 - dx / 5.0} {dx} {dy}"
 }
 
-expect link(Spot { x: 2, y: 2 }, Spot { x: 12, y: 2 }) == "M2 2q5 -2 10 0"
+expect bowed_line(Spot { x: 2, y: 2 }, Spot { x: 12, y: 2 }) == "M2 2q5 -2 10 0"

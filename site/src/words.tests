@@ -1,3 +1,4 @@
+import ./builder
 import ./draft { Draft }
 import ./helpers { courtyard, route }
 import ./levels
@@ -21,7 +22,7 @@ test "a maze that has no gates isn't said to swing or jam any" {
 test "a wheel that's passed twice while it's held counts as one gate" {
   level = levels.try_level(17, 2) else panic("maze 17 has changed")
   walk = Walk.along(level.maze, route("wwnenesennennnwswwsse"))
-  expect jams.held_gates(walk).size == 2
+  expect builder.estimated_holds(walk).size == 2
   expect story(walk)
     == "You've reached the center in 21 steps. The cord held 1 gate open from afar."
 }
