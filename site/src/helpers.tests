@@ -1,4 +1,5 @@
 import ./grid { Heading, Spot }
+import ./levels { Number }
 import ./maze { Maze }
 import ./model { Model, toward }
 import ./plan
@@ -40,7 +41,15 @@ pub const answers: List<Text> = [
   "wwneenwwwwnnenwnnneeseseessw", "enwwwnnwnenenesenesesswww", "eeeennnwsswwwwnnnwnnnnesenessssswn",
 ]
 
-pub const thirteenth_answer = "wwwnenenwwnenneesessw"
+pub type Uncharted = Int where 13 <= it <= 999_999
+
+pub fn built(number: Number) -> Maze {
+  for tries in 0..40 {
+    if levels.try_level(number, tries) is some(level) { return level.maze }
+  }
+
+  panic("maze {number} wasn't built in 40 tries")
+}
 
 // No gate swings into a wall, or into another gate's doorway.
 pub fn expect_free_gates(maze: Maze) {

@@ -5,8 +5,8 @@ import ./draft_helpers {
   without_wheels,
 }
 import ./draft_words
+import ./helpers { Uncharted, built }
 import ./jams
-import ./levels
 import ./link
 import ./maze { Color, Gate, Motion }
 import ./model { Model }
@@ -134,18 +134,10 @@ test "no chamber is too open to judge, nor is any maze that's one change away fr
   }
 }
 
-type Uncharted = Int where 13 <= it <= 999_999
-
 test "a copy of a numbered maze has one way, as long as its cord" (number: Uncharted) {
   set_time_limit(4m)
-  for tries in 0..40 {
-    level = levels.try_level(number, tries) else continue
-    expect judge(copied(level.maze).maze) is :one_way(way)
-      and way.length() == level.maze.cord_length
-    return
-  }
-
-  panic("maze {number} wasn't built in 40 tries")
+  maze = built(number)
+  expect judge(copied(maze).maze) is :one_way(way) and way.length() == maze.cord_length
 }
 
 // If this fails, a maze near the limit may now be refused, though its link has been shared.

@@ -1,19 +1,13 @@
 // Measures the page in Chromium, in windows of many sizes.
 import random
-import test_tabs { BoundingBox, BrowserTab, becomes_true, css, open_tab }
+import test_tabs { BoundingBox, BrowserTab, css, open_tab }
 import ./draft_helpers { chamber_copy, gated_spiral, post_of, spiral, spiral_answer, titled }
 import ./helpers { answers }
-import ./page_helpers { Silence, click_on, drag, drawn_cord, keys, open_link, verdict }
+import ./page_helpers { Silence, click_on, drag, drawn_cord, keys, open_link, open_maze, verdict }
 import ./published { published }
 import ./speaker { Speaker }
 
 with test_tabs, Speaker = Silence {}
-
-fn open_maze(number: Int) -> BrowserTab {
-  tab = open_tab("/?maze={number}")
-  expect becomes_true(10s, () => not tab.is_visible("Building the maze…"))
-  tab
-}
 
 fn is_in_window(box: BoundingBox, width: Int, height: Int) -> Bool {
   0.0 <= box.x <= F64(width) - box.width and 0.0 <= box.y <= F64(height) - box.height
@@ -66,25 +60,31 @@ fn expect_apart(boxes: [BoundingBox]) {
   for i, box in boxes { expect not boxes[..i].any(other => other.overlaps(box)) }
 }
 
-// Scrolls from the top to the bottom and back, and each part has to come wholly into view on the
-// way.
+// Scrolls down from the top, and each part has to come wholly into view within so many looks. In a
+// sideways window the board has to stay in view, and in an upright one the gate form is scrolled.
+fn expect_within_reach(tab: BrowserTab, wanted: Str, width: Int, height: Int, looks: Int) {
+  var unseen = List.filled_by(tab.count(css(wanted)), i => i)
+  for _ in 0..looks {
+    (board, boxes) = (tab.bounding_box(css("#board, #bench")), tab.bounding_boxes(css(wanted)))
+    if width > height {
+      expect is_in_window(board, width, height) and board.height >= 0.7 * F64(height)
+    }
+
+    expect_apart(boxes + [board])
+    unseen.retain(i => not is_in_window(boxes[i], width, height))
+    if unseen.is_empty() { break }
+    tab.scroll_by(css(if width > height { "#board, #bench" } else { "form" }), 0.0, 150.0)
+  }
+
+  expect unseen == []
+}
+
 fn expect_sideways_layout(tab: BrowserTab, width: Int, height: Int) {
   tab.resize(width, height)
   expect_first_screen(tab, width, height)
   expect not tab.overflows_horizontally(css("html, .tools, .tools > *, .name"))
   expect_apart(tab.bounding_boxes(css(".chime, .mark")))
-
-  var unseen = List.filled_by(tab.count(css(parts)), i => i)
-  for _ in 0..5 {
-    (board, boxes) = (tab.bounding_box(css("#board")), tab.bounding_boxes(css(parts)))
-    expect is_in_window(board, width, height) and board.height >= 0.7 * F64(height)
-    expect_apart(boxes + [board])
-    unseen.retain(i => not is_in_window(boxes[i], width, height))
-    if unseen.is_empty() { break }
-    tab.scroll_by(css("#board"), 0.0, 150.0)
-  }
-
-  expect unseen == []
+  expect_within_reach(tab, parts, width, height, 5)
   tab.scroll_by(css("#board"), 0.0, -1000.0)
 }
 
@@ -215,17 +215,7 @@ test "on a phone held either way, all of the workshop can be reached, and nothin
   expect not tab.overflows_horizontally(css("html, .buttons, .buttons > *, form, .shelf"))
 
   tab.scroll_by(css(".refused"), 0.0, -2000.0)
-  var unseen = List.filled_by(tab.count(css(workshop_parts)), i => i)
-  for _ in 0..10 {
-    (board, others) = (tab.bounding_box(css("#bench")), tab.bounding_boxes(css(workshop_parts)))
-    if width > height { expect is_in_window(board, width, height) }
-    expect_apart(others + [board])
-    unseen.retain(i => not is_in_window(others[i], width, height))
-    if unseen.is_empty() { break }
-    tab.scroll_by(css(if width > height { "#bench" } else { "form" }), 0.0, 150.0)
-  }
-
-  expect unseen == []
+  expect_within_reach(tab, workshop_parts, width, height, 10)
 }
 
 test "each layout gives way to the next at its limits" {

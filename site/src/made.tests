@@ -6,7 +6,7 @@ import ./draft_helpers {
 import ./helpers { answers }
 import ./link
 import ./page_helpers {
-  Silence, all_saved, follow, keys, open_link, shown_title, status, wait_for_maze,
+  Silence, all_saved, follow, follow_hints, keys, open_link, shown_title, status, wait_for_maze,
 }
 import ./speaker { Speaker }
 
@@ -65,11 +65,7 @@ test "a blank title shows as Untitled maze" {
 test "a made maze can be won by its hints, and scrubbed" {
   set_time_limit(2m)
   tab = open_link(spiral())
-  for _ in 0..40 {
-    tab.click("Hint")
-    tab.press(status(tab).cut_last(' ').1?.strip_suffix(".") else "")
-  }
-
+  follow_hints(tab, 40)
   expect status(tab) == "You've reached the center in 40 steps."
   tab.type("Step on show", "9")
   expect gauges(tab) == ["31 of 40", "Step 9"]

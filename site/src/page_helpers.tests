@@ -24,12 +24,26 @@ pub fn drag(tab: BrowserTab, spots: [(Int, Int)]) {
 
 pub fn status(tab: BrowserTab) -> Text { tab.texts(css(".story")).join("") }
 
+// Asks for a hint before each step, and goes the way that it says.
+pub fn follow_hints(tab: BrowserTab, steps: Int) {
+  for _ in 0..steps {
+    tab.click("Hint")
+    tab.press(status(tab).cut_last(' ').1?.strip_suffix(".") else "")
+  }
+}
+
 pub fn drawn_cord(tab: BrowserTab) -> Text { tab.attribute(css(".cord"), "d") else "" }
 
 pub fn shown_title(tab: BrowserTab) -> Text { tab.texts(css("h2")).join("") }
 
 pub fn wait_for_maze(tab: BrowserTab) {
   expect becomes_true(3s, () => tab.count(css(".building")) == 0)
+}
+
+pub fn open_maze(number: Int) -> BrowserTab {
+  tab = open_tab("/?maze={number}")
+  wait_for_maze(tab)
+  tab
 }
 
 pub fn follow(tab: BrowserTab, code: Str) {
@@ -77,11 +91,16 @@ pub fn prompt(tab: BrowserTab) -> Text { tab.texts(css(".prompt")).join("") }
 
 pub fn drawn_walls(tab: BrowserTab) -> Text { tab.attribute(css(".wall"), "d") else "" }
 
-pub fn open_workshop(draft: Draft) -> BrowserTab {
+// Opens the page in a browser that has this text saved already.
+pub fn open_with_saved(key: Str, text: Str, address: Str = "/") -> BrowserTab {
   tab = open_blank_tab()
-  tab.store(:local, "cord-and-gates.draft", json.quote(link.write(draft)))
-  tab.visit("/?workshop")
+  tab.store(:local, key, text)
+  tab.visit(address)
   tab
+}
+
+pub fn open_workshop(draft: Draft) -> BrowserTab {
+  open_with_saved("cord-and-gates.draft", json.quote(link.write(draft)), address: "/?workshop")
 }
 
 pub fn all_saved(tab: BrowserTab) -> List<(Text, Text?)> {

@@ -1,7 +1,7 @@
 import test_tabs { BrowserTab, css, open_tab, wait }
 import ./helpers { answers }
 import ./keyboard
-import ./page_helpers { Silence, drag, drawn_cord, keys, status, wait_for_maze }
+import ./page_helpers { Silence, drag, drawn_cord, keys, open_maze, status }
 import ./speaker { Speaker }
 
 with test_tabs, Speaker = Silence {}
@@ -190,8 +190,7 @@ test "a cut by key keeps the steps before it, and an Undo outlasts a reload" {
 test "a look at the workshop ends a chamber's Undo, but no other maze's" {
   set_time_limit(120s)
   (number, steps, after_undo) = each((2, "eenw", "Step 0"), (13, "wwwn", "Step 4"))
-  tab = open_tab("/?maze={number}")
-  wait_for_maze(tab)
+  tab = open_maze(number)
   keys(tab, steps)
   expect tab.texts(css("#step")) == ["Step 4"]
   tab.press("r")

@@ -1,28 +1,29 @@
-import test_tabs { BrowserTab, becomes_true, css, open_blank_tab, open_tab, wait }
-import ./helpers { answers, thirteenth_answer }
-import ./page_helpers { Silence, drawn_cord, keys, status, wait_for_maze }
+import test_tabs { css, open_tab, wait }
+import ./helpers { answers }
+import ./page_helpers {
+  Silence, drawn_cord, follow_hints, keys, open_maze, open_with_saved, shown_title, status,
+  wait_for_maze,
+}
 import ./published { published }
 import ./shapes
 import ./speaker { Speaker }
 
 with test_tabs, Speaker = Silence {}
 
-fn title(tab: BrowserTab) -> Text { tab.texts(css("h2")).join("") }
-
 test "each chamber keeps its own cord, through Back and a reload" {
   tab = open_tab("/")
   keys(tab, "wn")
   first = drawn_cord(tab)
   tab.click("2. The Wedge")
-  expect title(tab) == "The Wedge" and tab.address() == "/?maze=2"
+  expect shown_title(tab) == "The Wedge" and tab.address() == "/?maze=2"
   expect tab.texts(css("#step")) == ["Step 0"] and tab.is_disabled("Undo")
 
   keys(tab, "e")
   tab.back()
-  expect title(tab) == "The Bell" and drawn_cord(tab) == first
+  expect shown_title(tab) == "The Bell" and drawn_cord(tab) == first
   tab.forward()
   tab.reload()
-  expect title(tab) == "The Wedge" and tab.texts(css("#step")) == ["Step 1"]
+  expect shown_title(tab) == "The Wedge" and tab.texts(css("#step")) == ["Step 1"]
 }
 
 test "a chamber stays solved, and the page opens at the first that isn't" {
@@ -37,19 +38,19 @@ test "a chamber stays solved, and the page opens at the first that isn't" {
   expect tab.is_visible("2. The Wedge, solved with hints")
 
   tab.visit("/")
-  expect title(tab) == "Three Sisters"
+  expect shown_title(tab) == "Three Sisters"
 }
 
 test "an address that names no maze opens the first" {
   tab = open_tab("/?maze=0")
-  expect title(tab) == "The Bell" and tab.address() == "/?maze=1"
+  expect shown_title(tab) == "The Bell" and tab.address() == "/?maze=1"
 }
 
 test "an address that names no maze opens the first that's unsolved" {
   tab = open_tab("/")
   keys(tab, answers[0])
   tab.visit(each("/?maze=1000000", "/?maze=two"))
-  expect title(tab) == "The Wedge" and tab.address() == "/?maze=2"
+  expect shown_title(tab) == "The Wedge" and tab.address() == "/?maze=2"
 }
 
 test "in an address, a made maze outranks the workshop, and that outranks a number" {
@@ -59,9 +60,9 @@ test "in an address, a made maze outranks the workshop, and that outranks a numb
   expect tab.count(css("#bench")) == 1
   tab.visit("/?maze=3&workshop&made=x")
   wait_for_maze(tab)
-  expect title(tab) == "This link doesn't hold a playable maze"
+  expect shown_title(tab) == "This link doesn't hold a playable maze"
   tab.click("Play the chambers")
-  expect title(tab) == "The Wedge" and tab.address() == "/?maze=2"
+  expect shown_title(tab) == "The Wedge" and tab.address() == "/?maze=2"
 }
 
 test "two tabs don't lose each other's progress" {
@@ -69,7 +70,7 @@ test "two tabs don't lose each other's progress" {
   keys(one, "wnee")
   keys(two, answers[1])
   keys(one, "enww")
-  expect one.texts(css(".solved")) == ["1", "2"] and title(two) == "The Wedge"
+  expect one.texts(css(".solved")) == ["1", "2"] and shown_title(two) == "The Wedge"
 }
 
 test "of two tabs on one maze, the cord that changed last is kept, and so is a win" {
@@ -133,21 +134,20 @@ test "a hint doesn't spoil a gold medal that another tab has only just won" {
 
 test "a numbered maze's cord comes back after a reload" {
   set_time_limit(120s)
-  tab = open_tab("/?maze=14")
-  expect becomes_true(10s, () => title(tab) == "Uncharted Maze 14")
+  tab = open_maze(14)
+  expect shown_title(tab) == "Uncharted Maze 14"
   keys(tab, published[1].answer[..9])
 
   // Undo's history isn't saved, so its button is all that differs.
   before = (drawn_cord(tab), tab.screen().replace("[Undo]", "[Undo, disabled]"))
   tab.reload()
-  expect becomes_true(10s, () => title(tab) == "Uncharted Maze 14")
+  wait_for_maze(tab)
+  expect shown_title(tab) == "Uncharted Maze 14"
   expect (drawn_cord(tab), tab.screen()) == before and tab.texts(css("#step")) == ["Step 9"]
 }
 
 test "a saved route is only followed as far as the rules allow" {
-  tab = open_blank_tab()
-  tab.store(:local, "cord-and-gates", `{"visits":{"1":{"route":["north","east","east"]}}}`)
-  tab.visit("/")
+  tab = open_with_saved("cord-and-gates", `{"visits":{"1":{"route":["north","east","east"]}}}`)
   expect tab.texts(css("#step")) == ["Step 1"]
 }
 
@@ -162,15 +162,12 @@ test "an uncharted maze is built, can be won by its hints, and leads to another"
   set_time_limit(120s)
   tab = open_tab("/")
   tab.click("Uncharted mazes")
-  expect becomes_true(10s, () => title(tab) == "Uncharted Maze 13")
-  for _ in 0..thirteenth_answer.size {
-    tab.click("Hint")
-    tab.press(status(tab).cut_last(' ').1?.strip_suffix(".") else "")
-  }
-
+  wait_for_maze(tab)
+  expect shown_title(tab) == "Uncharted Maze 13"
+  follow_hints(tab, published[0].answer.size)
   expect status(tab).ends_with("open from afar.")
   tab.click("Start over")
-  keys(tab, thirteenth_answer)
+  keys(tab, published[0].answer)
   expect tab.is_visible("Next maze")
   expect tab.attribute("Uncharted mazes", "href") == "?maze=14"
 }
@@ -182,7 +179,7 @@ test "nothing is played while a maze is being built, and leaving stops the build
   keys(tab, "e")
   tab.back()
   wait(10s)
-  expect title(tab) == "The Wedge" and tab.texts(css("#step")) == ["Step 0"]
+  expect shown_title(tab) == "The Wedge" and tab.texts(css("#step")) == ["Step 0"]
   expect not tab.is_visible("Building the maze…")
 }
 
@@ -190,8 +187,8 @@ test "nothing is played while a maze is being built, and leaving stops the build
 test "a link opens the maze that was first published under its number" {
   set_time_limit(120s)
   pinned = published[each(0..published.size)]
-  tab = open_tab("/?maze={pinned.number}")
-  expect becomes_true(10s, () => title(tab) == "Uncharted Maze {pinned.number}")
+  tab = open_maze(pinned.number)
+  expect shown_title(tab) == "Uncharted Maze {pinned.number}"
   expect tab.attribute(css(".wall"), "d") == shapes.walls(pinned.maze())
   keys(tab, pinned.answer)
   expect status(tab).starts_with("You've reached the center in {pinned.answer.size} steps.")
@@ -203,8 +200,8 @@ test "a numbered maze that's won leads on to the next, unless it's the last" {
     (1000, "eeennnnnwswwnnwwsssee", "2 gates", "Next maze"),
     (999_999, "wwwwneeneeeennenwnnnwswsessw", "1 gate", "Edit a copy"),
   )
-  tab = open_tab("/?maze={number}")
-  expect becomes_true(10s, () => title(tab) == "Uncharted Maze {number}")
+  tab = open_maze(number)
+  expect shown_title(tab) == "Uncharted Maze {number}"
   expect tab.texts(css("#cord-left")) == ["{answer.size} of {answer.size}"]
   keys(tab, answer)
   expect status(tab)

@@ -1,16 +1,11 @@
-import test_tabs { BrowserTab, css, open_blank_tab, open_tab }
+import test_tabs { BrowserTab, css, open_tab }
 import ./helpers { answers, route }
-import ./page_helpers { Silence, keys }
+import ./page_helpers { Silence, keys, open_with_saved }
 import ./speaker { Speaker }
 
 with test_tabs, Speaker = Silence {}
 
-fn open_with(save: Str, number: Int) -> BrowserTab {
-  tab = open_blank_tab()
-  tab.store(:local, "cord-and-gates", save)
-  tab.visit("/?maze={number}")
-  tab
-}
+const save_key = "cord-and-gates"
 
 // The step on show, the chambers that have a medal, and those whose medal is gold.
 fn standing(tab: BrowserTab) -> (Text, List<Text>, List<Text>) {
@@ -27,7 +22,11 @@ test "a damaged entry costs no other maze its cord or its medal" {
     "[".repeat(20_000) + "]".repeat(20_000),
   )
   others = `"1":{"is_solved":true},"2":{"route":["east","east"]}`
-  tab = open_with(`{"visits":{` + others + `,"3":` + entry + "}}", 2)
+  tab = open_with_saved(
+    save_key,
+    `{"visits":{` + others + `,"3":` + entry + "}}",
+    address: "/?maze=2",
+  )
   expect standing(tab) == ("Step 2", ["1"], ["1"])
   keys(tab, "n")
   tab.reload()
@@ -42,7 +41,7 @@ test "a damaged entry costs no other maze its cord or its medal" {
 
 test "a save that can't be read at all is set aside, and the game starts afresh" {
   save = each(`{"visits":`, `{"visits":[]}`, "7")
-  tab = open_with(save, 2)
+  tab = open_with_saved(save_key, save, address: "/?maze=2")
   expect standing(tab) == ("Step 0", [], [])
   keys(tab, "e")
   tab.reload()
@@ -110,7 +109,11 @@ test "whichever entries are damaged, the rest outlast a move, in this tab and in
   }
 
   played = pick % entries.size
-  tab = open_with(`{"visits":{` + written.join(",") + "}}", played + 1)
+  tab = open_with_saved(
+    save_key,
+    `{"visits":{` + written.join(",") + "}}",
+    address: "/?maze={played + 1}",
+  )
   other = open_tab("/?maze={played + 1}")
   expect standing(tab) == ("Step {steps[played]}", medals, golds)
 
@@ -118,7 +121,7 @@ test "whichever entries are damaged, the rest outlast a move, in this tab and in
   steps[played] += 1
   expect standing(other) == ("Step {steps[played]}", medals, golds)
 
-  save = json.parse(tab.stored(:local, "cord-and-gates") else "")
+  save = json.parse(tab.stored(:local, save_key) else "")
   for i, step in steps {
     name = "{i + 1}"
     tab.visit("/?maze={name}")
@@ -132,7 +135,7 @@ test "whichever entries are damaged, the rest outlast a move, in this tab and in
 test "an entry whose number is damaged, or is another's, spoils none that can be read" {
   entry = each(`"x":{}`, `"\ud83d":7`, `"2":7`, `"3":{},"3":{}`)
   others = `"1":{"is_solved":true},"2":{"route":["east","east"]}`
-  tab = open_with(`{"visits":{` + others + "," + entry + "}}", 2)
+  tab = open_with_saved(save_key, `{"visits":{` + others + "," + entry + "}}", address: "/?maze=2")
   expect standing(tab) == ("Step 2", ["1"], ["1"])
 }
 
@@ -140,7 +143,7 @@ test "damage that comes while the page is open doesn't hide a medal that came wi
   tab = open_tab("/?maze=2")
   keys(tab, "ee")
   damaged = `{"visits":{"3":7,"1":{"is_solved":true},"2":{"route":["east","east"]}}}`
-  tab.store(:local, "cord-and-gates", damaged, is_heard: each(true, false))
+  tab.store(:local, save_key, damaged, is_heard: each(true, false))
   expect tab.texts(css("#step")) == ["Step 2"] and tab.is_enabled("Undo")
   keys(tab, "n")
   tab.reload()

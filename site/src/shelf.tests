@@ -5,7 +5,7 @@ import ./draft { Title }
 import ./draft_helpers { chamber_copy, changed, odd_answer, odd_code, odd_title, titled, walled }
 import ./helpers { answers }
 import ./page_helpers {
-  Silence, all_saved, follow, keys, open_link, shown_title, verdict, wait_for_maze,
+  Silence, all_saved, follow, keys, open_link, open_with_saved, shown_title, verdict, wait_for_maze,
 }
 import ./shelf_entry { key_prefix }
 import ./speaker { Speaker }
@@ -148,21 +148,16 @@ test "damage to one entry costs no other, nor the draft or a chamber" {
 }
 
 // As it was saved when the whole shelf had one key.
+const earlier_key = "cord-and-gates.shelf"
+
 const earlier_shelf = [
   `{"maze":"AQUCBAAkEpoNIAAAAAAAAQAAAAAAAAAAAB3rX-Ug","title":"Gold","visit":{"route":["east","east","north","west","north","north","west","south"],"is_solved":true,"had_hint":false}}`,
   `{"maze":"AQUCAwAkkkkBVAAAAAAAAAAGAAAZAAAAAABvFL0P","title":"Hinted","visit":{"route":["west","north","east","east","east","north","west","west"],"is_solved":true,"had_hint":true}}`,
   `{"maze":"AQUCBABDUFAhEQAAGQAAGQAAAAAAHQAAAABs54px","title":"Begun","visit":{"route":["east"],"is_solved":false,"had_hint":false}}`,
 ].join("\n\n")
 
-fn open_with_shelf(text: Str) -> BrowserTab {
-  tab = open_blank_tab()
-  tab.store(:local, "cord-and-gates.shelf", text)
-  tab.visit("/")
-  tab
-}
-
 test "an earlier version's shelf keeps its titles, order, medals and cords" {
-  tab = open_with_shelf(earlier_shelf)
+  tab = open_with_saved(earlier_key, earlier_shelf)
   expect on_shelf(tab) == (["Gold", "Hinted", "Begun"], ["Gold", "Hinted"], ["Gold"])
   tab.click("Begun")
   wait_for_maze(tab)
@@ -178,15 +173,15 @@ test "an earlier version's shelf keeps its titles, order, medals and cords" {
 }
 
 test "a tab that still runs an earlier version can change the order of its shelf" {
-  tab = open_with_shelf(earlier_shelf)
+  tab = open_with_saved(earlier_key, earlier_shelf)
   expect on_shelf(tab).0 == ["Gold", "Hinted", "Begun"]
-  tab.store(:local, "cord-and-gates.shelf", earlier_shelf.lines().reversed().join("\n"))
+  tab.store(:local, earlier_key, earlier_shelf.lines().reversed().join("\n"))
   expect tab.texts(css(".shelf bdi")) == ["Begun", "Hinted", "Gold"]
 }
 
 test "damage to one entry of an earlier version's shelf costs no other" {
   (part, damaged) = each((`"Hinted"`, `"Hinted`), (`"Hinted"`, "[".repeat(20_000)), ("AQUCAw", "x"))
-  tab = open_with_shelf(earlier_shelf.replace(part, damaged))
+  tab = open_with_saved(earlier_key, earlier_shelf.replace(part, damaged))
   open_titled(tab, chamber_copy(4), "New")
   expect on_shelf(tab) == (["New", "Gold", "Begun"], ["Gold"], ["Gold"])
 }
@@ -194,7 +189,7 @@ test "damage to one entry of an earlier version's shelf costs no other" {
 test "an earlier version's entry counts just while the maze has no readable one of its own" {
   maze = link.maze_code(Draft(5))
   text = json.encode(Entry { maze, title: "Old", visit: Visit { route: [:north], had_hint: true } })
-  tab = open_with_shelf(text)
+  tab = open_with_saved(earlier_key, text)
   open_titled(tab, Draft(5), "New")
   expect tab.texts(css("#step")) == ["Step 1"]
   keys(tab, "n")
@@ -206,15 +201,13 @@ test "an earlier version's entry counts just while the maze has no readable one 
   tab.click("Old")
   wait_for_maze(tab)
   expect tab.texts(css("#step")) == ["Step 1"]
-  expect tab.stored(:local, "cord-and-gates.shelf") == text
+  expect tab.stored(:local, earlier_key) == text
 }
 
 test "a whole entry is listed only if it's under its own maze's key" {
   (side, titles) = each((5, ["Five"]), (7, List<Text>()))
   entry = Entry { maze: link.maze_code(Draft(5)), title: "Five" }
-  tab = open_blank_tab()
-  tab.store(:local, key_prefix + link.maze_code(walled(side, "")), json.encode(entry))
-  tab.visit("/")
+  tab = open_with_saved(key_prefix + link.maze_code(walled(side, "")), json.encode(entry))
   expect on_shelf(tab).0 == titles
 }
 
