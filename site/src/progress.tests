@@ -1,6 +1,9 @@
 import test_tabs { BrowserTab, css, open_tab }
 import ./helpers { answers, route }
-import ./page_helpers { Silence, keys, open_with_saved }
+import ./page_helpers {
+  Silence, drawn_cord, keys, open_maze, open_with_saved, shown_title, status, wait_for_maze,
+}
+import ./published { published }
 import ./speaker { Speaker }
 
 with test_tabs, Speaker = Silence {}
@@ -10,6 +13,48 @@ const save_key = "cord-and-gates"
 // The step on show, the chambers that have a medal, and those whose medal is gold.
 fn standing(tab: BrowserTab) -> (Text, List<Text>, List<Text>) {
   (tab.texts(css("#step")).join(""), tab.texts(css(".solved")), tab.texts(css(".unaided")))
+}
+
+test "each chamber keeps its own cord, through Back and a reload" {
+  tab = open_tab("/")
+  keys(tab, "wn")
+  first = drawn_cord(tab)
+  tab.click("2. The Wedge")
+  expect shown_title(tab) == "The Wedge" and tab.address() == "/?maze=2"
+  expect tab.texts(css("#step")) == ["Step 0"] and tab.is_disabled("Undo")
+
+  keys(tab, "e")
+  tab.back()
+  expect shown_title(tab) == "The Bell" and drawn_cord(tab) == first
+  tab.forward()
+  tab.reload()
+  expect shown_title(tab) == "The Wedge" and tab.texts(css("#step")) == ["Step 1"]
+}
+
+test "a numbered maze's cord comes back after a reload" {
+  set_time_limit(120s)
+  tab = open_maze(14)
+  expect shown_title(tab) == "Uncharted Maze 14"
+  keys(tab, published[1].answer[..9])
+
+  // Undo's history isn't saved, so its button is all that differs.
+  before = (drawn_cord(tab), tab.screen().replace("[Undo]", "[Undo, disabled]"))
+  tab.reload()
+  wait_for_maze(tab)
+  expect shown_title(tab) == "Uncharted Maze 14"
+  expect (drawn_cord(tab), tab.screen()) == before and tab.texts(css("#step")) == ["Step 9"]
+}
+
+test "a saved route is only followed as far as the rules allow" {
+  tab = open_with_saved(save_key, `{"visits":{"1":{"route":["north","east","east"]}}}`)
+  expect tab.texts(css("#step")) == ["Step 1"]
+}
+
+test "the game goes on when nothing can be saved" {
+  tab = open_tab("/")
+  tab.set_storage_full(true)
+  keys(tab, answers[0])
+  expect status(tab).starts_with("You've reached the center")
 }
 
 test "a damaged entry costs no other maze its cord or its medal" {
