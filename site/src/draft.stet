@@ -1,8 +1,10 @@
 // A maze that a player is making, and the changes that can be made to it.
 import unicode
-import ./grid { Heading, Spot }
-import ./maze { Gate, Maze, Motion }
-import ./mirror { are_mirror_images, face_each_other, gates_face_after, gates_face_each_other }
+import ./grid { Spot }
+import ./maze { Gate, Maze }
+import ./mirror { are_mirror_images }
+
+part lemmas/draft
 
 // A draft's cord is this long, so no longer way counts.
 pub const longest_way = 40
@@ -174,76 +176,7 @@ pub fn Draft.mirror(edit self) {
     fail Unmirrorable { wheel }
   }
 
-  size = @maze.size
-  gates = @maze.gates.map(it => mirrored_gate(it, size))
-  prove every i, gate in gates {
-    every j, other in gates {
-      if meet(gate, other) { meet(@maze.gates[i], @maze.gates[j]) }
-    }
-  } by {
-    mirrored_gates_stay_apart(@maze.gates[i], @maze.gates[j], gate, other, size)
-  }
-
-  @maze = Maze {
-    ..@maze,
-    entrance: @maze.entrance.mirrored(size),
-    doorways: mirrored_doorways(@maze.doorways, size),
-    gates,
-  }
-}
-
-proof fn mirrored_gates_stay_apart(a: Gate, b: Gate, a_image: Gate, b_image: Gate, size: Int) {
-  require gates_face_each_other(a, a_image, size) and gates_face_each_other(b, b_image, size)
-  claim if meet(a_image, b_image) { meet(a, b) }
-
-  prove every i in 0..4 {
-    every j in 0..4 {
-      if a_image.doorway(i) == b_image.doorway(j) { meet(a, b) }
-    }
-  } by {
-    gates_face_after(a, a_image, size, i)
-    gates_face_after(b, b_image, size, j)
-    prove a.ever_shuts(a.doorway(i)) and b.ever_shuts(b.doorway(j))
-  }
-}
-
-pub proof fn mirroring_twice_changes_nothing(draft: Draft) {
-  claim if twice_mirrored(draft) returns again { again == draft }
-}
-
-fn twice_mirrored(draft: Draft) -> Draft {
-  // The second mirror is never refused.
-  claim fails == any gate in draft.maze.gates { gate.motion == :wheels }
-
-  var again = copy draft
-  again.mirror()
-  again.mirror()
-  again
-}
-
-fn mirrored_doorways(doorways: Set<Spot>, size: Int) -> Set<Spot> {
-  claim every doorway in doorways {
-    any image in result { face_each_other(doorway, image, size) }
-  }
-
-  claim every image in result {
-    any doorway in doorways { face_each_other(doorway, image, size) }
-  }
-
-  var mirrored = Set<Spot>()
-  for doorway in doorways { mirrored.add(doorway.mirrored(size)) }
-  mirrored
-}
-
-fn mirrored_gate(gate: Gate, size: Int) -> Gate {
-  require gate.motion != :wheels
-  claim gates_face_each_other(gate, result, size)
-
-  motion: Motion = if gate.motion == :swings_clockwise {
-    :swings_counterclockwise
-  } else {
-    :swings_clockwise
-  }
-
-  Gate { ..gate, post: gate.post.mirrored(size), start: gate.start.mirrored(), motion }
+  image = mirror.image_of(@maze)
+  proof an_image_keeps_its_gates_apart(@maze, image)
+  @maze = image
 }

@@ -1,8 +1,48 @@
-// What it is for one maze to be another's mirror image, and why that makes it the same puzzle.
-import ./bell { would_close_on }
-import ./grid { Heading, Spot }
-import ./maze { Color, Gate, Maze }
-import ./walk { Walk }
+// Flips a maze from left to right.
+import ./grid { Spot }
+import ./maze { Gate, Maze, Motion }
+
+part lemmas/mirror
+
+// A wheel always goes clockwise, so a maze that has one has no mirror image.
+pub fn image_of(maze: Maze) -> Maze {
+  proved require every gate in maze.gates { gate.motion != :wheels }
+  claim are_mirror_images(maze, result)
+
+  Maze {
+    ..maze,
+    entrance: maze.entrance.mirrored(maze.size),
+    doorways: mirrored_doorways(maze.doorways, maze.size),
+    gates: maze.gates.map(it => mirrored_gate(it, maze.size)),
+  }
+}
+
+fn mirrored_doorways(doorways: Set<Spot>, size: Int) -> Set<Spot> {
+  claim every doorway in doorways {
+    any image in result { face_each_other(doorway, image, size) }
+  }
+
+  claim every image in result {
+    any doorway in doorways { face_each_other(doorway, image, size) }
+  }
+
+  var mirrored = Set<Spot>()
+  for doorway in doorways { mirrored.add(doorway.mirrored(size)) }
+  mirrored
+}
+
+fn mirrored_gate(gate: Gate, size: Int) -> Gate {
+  require gate.motion != :wheels
+  claim gates_face_each_other(gate, result, size)
+
+  motion: Motion = if gate.motion == :swings_clockwise {
+    :swings_counterclockwise
+  } else {
+    :swings_clockwise
+  }
+
+  Gate { ..gate, post: gate.post.mirrored(size), start: gate.start.mirrored(), motion }
+}
 
 // They're in one row, and as far from the left wall as the other is from the right.
 pub spec fn face_each_other(a: Spot, b: Spot, size: Int) -> Bool {
@@ -14,11 +54,6 @@ pub spec fn gates_face_each_other(a: Gate, b: Gate, size: Int) -> Bool {
   a.color == b.color
     and face_each_other(a.post, b.post, size)
     and every moves: Size { face_each_other(a.doorway(moves), b.doorway(moves), size) }
-}
-
-pub proof fn gates_face_after(a: Gate, b: Gate, size: Int, moves: Size) {
-  require gates_face_each_other(a, b, size)
-  claim face_each_other(a.doorway(moves), b.doorway(moves), size)
 }
 
 pub spec fn are_mirror_images(a: Maze, b: Maze) -> Bool {
@@ -34,104 +69,4 @@ pub spec fn are_mirror_images(a: Maze, b: Maze) -> Bool {
     })
     and a.gates.size == b.gates.size
     and every i, gate in a.gates { gates_face_each_other(gate, b.gates[i], a.size) }
-}
-
-// Left and right are exchanged, and up and down aren't.
-spec fn are_exchanged(a: Heading, b: Heading) -> Bool { a.dx + b.dx == 0 and a.dy == b.dy }
-
-// Any walk can be taken in the mirror with left and right exchanged, and wins just if it did. That
-// goes for either maze of the two, so the mirror gains no way, and loses none.
-pub proof fn a_mirror_has_the_same_walks(walk: Walk, image: Maze, route: [Heading]) {
-  require are_mirror_images(walk.maze, image) or are_mirror_images(image, walk.maze)
-  require route.size == walk.steps.size
-  require every i, step in walk.steps { are_exchanged(step.heading, route[i]) }
-  claim if Walk.along(image, route) returns other {
-    other.steps.size == walk.steps.size and other.has_arrived() == walk.has_arrived()
-  }
-
-  if Walk.along(image, route) returns other {
-    mirrored_walks_keep_in_step(walk, other, other.steps.size)
-
-    // `along` stops early only at a step that's refused, and this one can't be.
-    if other.steps.size < route.size {
-      a_mirrored_step_can_be_taken(walk, other, route[other.steps.size])
-    }
-  }
-}
-
-proof fn mirrored_walks_keep_in_step(a: Walk, b: Walk, step: Size) {
-  require are_mirror_images(a.maze, b.maze) and step <= a.steps.size and step <= b.steps.size
-  require every i in 0..step { are_exchanged(a.steps[i].heading, b.steps[i].heading) }
-  claim every i in 0..=step { face_each_other(a.room_at(i), b.room_at(i), a.maze.size) }
-  claim every i in 0..step { face_each_other(a.cord[i], b.cord[i], a.maze.size) }
-  claim every color: Color { a.moves_at(step, color) == b.moves_at(step, color) }
-
-  if step > 0 {
-    mirrored_walks_keep_in_step(a, b, step - 1)
-    prove every color: Color { a.moves_at(step, color) == b.moves_at(step, color) } by {
-      a_mirrored_cord_jams_too(
-        a.maze,
-        b.maze,
-        a.cord[..step],
-        b.cord[..step],
-        color,
-        a.moves_at(step - 1, color),
-      )
-      a_mirrored_cord_jams_too(
-        b.maze,
-        a.maze,
-        b.cord[..step],
-        a.cord[..step],
-        color,
-        a.moves_at(step - 1, color),
-      )
-    }
-  }
-}
-
-proof fn a_mirrored_cord_jams_too(
-  a: Maze,
-  b: Maze,
-  cord: [Spot],
-  image: [Spot],
-  color: Color,
-  moves: Size,
-) {
-  require are_mirror_images(a, b) and cord.size == image.size
-  require every i, doorway in cord { face_each_other(doorway, image[i], a.size) }
-  claim if would_close_on(cord, a.gates, color, moves) {
-    would_close_on(image, b.gates, color, moves)
-  }
-
-  prove every i, gate in a.gates {
-    if cord.has(gate.doorway(moves + 1)) { image.has(b.gates[i].doorway(moves + 1)) }
-  } by {
-    prove gates_face_each_other(gate, b.gates[i], a.size)
-    prove face_each_other(gate.doorway(moves + 1), b.gates[i].doorway(moves + 1), a.size)
-  }
-}
-
-// The next step of one walk is open to another that has mirrored it so far.
-proof fn a_mirrored_step_can_be_taken(whole: Walk, part: Walk, heading: Heading) {
-  spec step = part.steps.size
-
-  require are_mirror_images(whole.maze, part.maze) and step < whole.steps.size
-  require every i in 0..step { are_exchanged(whole.steps[i].heading, part.steps[i].heading) }
-  require are_exchanged(whole.steps[step].heading, heading)
-
-  claim part.may_go(heading)
-
-  mirrored_walks_keep_in_step(whole, part, step)
-  spec doorway = part.room().beside(heading)
-  prove face_each_other(whole.cord[step], doorway, whole.maze.size)
-  prove part.maze.doorways.has(doorway)
-  prove every i, gate in part.maze.gates {
-    gate.doorway(part.moves_at(step, gate.color)) != doorway
-  } by {
-    prove face_each_other(
-      whole.maze.gates[i].doorway(whole.moves_at(step, gate.color)),
-      gate.doorway(whole.moves_at(step, gate.color)),
-      whole.maze.size,
-    )
-  }
 }
