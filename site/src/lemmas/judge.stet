@@ -2,7 +2,7 @@
 part of judge
 
 import ../solver { opens_onto }
-import ../walk { a_step_can_be_taken_again, same_way_same_maze }
+import ../walk { same_way_same_maze }
 
 spec fn has_each_once(order: [Heading]) -> Bool {
   (every heading: Heading { order.has(heading) })
@@ -77,8 +77,6 @@ spec fn Search.has_tried(
 proof fn no_way_takes_a_refused_step(walk: Walk, heading: Heading) {
   claim every way: Walk {
     if goes_on_by(way, walk, [heading]) { walk.may_go(heading) }
-  } by {
-    a_step_can_be_taken_again(way, walk)
   }
 }
 
